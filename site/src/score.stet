@@ -1,0 +1,94 @@
+// How well a painting matches a figure's final outline.
+import ./grid { cell_count }
+import ./outline { Outline, area }
+import ./painting { Painting }
+import ./parts { Part }
+
+// A figure is found by a match of at least this many percent.
+pub const passing_percent = 40
+
+pub type Count = Int where 0 <= it <= cell_count
+
+// `inside` and `outside` count painted cells, and `missed` counts the figure's unpainted ones.
+pub data Score { inside: Count, outside: Count, missed: Count }
+
+spec fn cells_where(test: fn(Int) -> Bool) -> Int { range_list(0, cell_count).count(test) }
+
+pub fn Score.of(painting: Painting, outline: Outline) -> Score {
+  claim result.inside == cells_where(i => painting.cells[i] and outline.cells[i] is not none)
+  claim result.outside == cells_where(i => painting.cells[i] and outline.cells[i] is none)
+  claim result.inside + result.missed == area(outline.cells)
+  claim result.inside + result.outside == painting.cells.count(is_painted => is_painted)
+
+  var inside = 0, outside = 0, missed = 0
+  for cell in 0..cell_count {
+    match (painting.cells[cell], outline.cells[cell] is not none) {
+      (true, true) => inside += 1
+      (true, false) => outside += 1
+      (false, true) => missed += 1
+      (false, false) => {}
+    }
+  }
+
+  Score { inside, outside, missed }
+}
+
+// The cells that the paint and the figure share, out of all that either covers. It's rounded down.
+pub fn Score.percent(self) -> Int {
+  claim 0 <= result <= 100
+  claim (result == 100) == (@inside > 0 and @outside == 0 and @missed == 0)
+
+  covered = @inside + @outside + @missed
+  if covered == 0 { 0 } else { 100 * @inside / covered }
+}
+
+pub fn Score.is_found(self) -> Bool {
+  claim result == (@inside > 0 and 3 * @inside >= 2 * (@outside + @missed))
+
+  @percent() >= passing_percent
+}
+
+// Whether enough of the paint is on the figure to believe that it was aimed.
+fn Score.is_aimed(self) -> Bool { 100 * @inside >= passing_percent * (@inside + @outside) }
+
+pub data Sighting { part: Part, is_seen: Bool }
+
+// Judges each part that the figure has. A part is seen if enough of it is painted, by paint that
+// was aimed, so covering the whole clearing sees nothing.
+pub fn sightings(painting: Painting, outline: Outline) -> List<Sighting> {
+  claim if result.any(sighting => sighting.is_seen) { Score.of(painting, outline).is_aimed() }
+
+  is_aimed = Score.of(painting, outline).is_aimed()
+  Part.all
+    .filter(part => outline.cells.has(part))
+    .map(part => Sighting { part, is_seen: is_aimed and is_covered(part, painting, outline) })
+}
+
+fn is_covered(part: Part, painting: Painting, outline: Outline) -> Bool {
+  var size = 0, painted = 0
+  for cell in 0..cell_count {
+    if outline.cells[cell] != part { continue }
+    size += 1
+    if painting.cells[cell] { painted += 1 }
+  }
+
+  100 * painted >= passing_percent * size
+}
+
+// Painting a third of the clearing or more, let alone all of it, finds no figure and sees no part.
+pub proof fn blanket_never_wins(painting: Painting, outline: Outline) {
+  require 3 * painting.cells.count(is_painted => is_painted) >= cell_count
+  claim not Score.of(painting, outline).is_found()
+  claim not sightings(painting, outline).any(sighting => sighting.is_seen)
+}
+
+pub proof fn exact_painting_is_perfect(painting: Painting, outline: Outline) {
+  require every i in 0..cell_count { painting.cells[i] == (outline.cells[i] is not none) }
+  claim Score.of(painting, outline).percent() == 100
+}
+
+pub proof fn stray_paint_never_helps(tidy: Score, messy: Score) {
+  require messy.inside == tidy.inside and messy.missed == tidy.missed
+  require messy.outside >= tidy.outside
+  claim messy.percent() <= tidy.percent()
+}
