@@ -1,0 +1,24 @@
+// The canvas that shows the carpet.
+import browser
+import ./forest
+import ./grid { columns, rows }
+import ./moss
+
+pub view Moss() {
+  task draw {
+    restart on forest.carpet
+
+    await next_draw()
+    pen = document.element("canvas#moss").get_context("2d") else return
+    bytes = Uint8ClampedArray(Uint32Array(moss.pixels(forest.carpet)).buffer)
+    pen.put_image_data(ImageData(bytes, moss.width), -moss.border, -moss.border)
+  }
+
+  <canvas
+    id="moss"
+    width={columns * moss.cell_pixels}
+    height={rows * moss.cell_pixels}
+    role="img"
+    aria-label="An even carpet of green flecks"
+  ></canvas>
+}
