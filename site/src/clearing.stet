@@ -1,10 +1,25 @@
-// The canvas that shows the carpet.
+// The window on the forest, which has the carpet below and any marks above.
 import browser
 import ./forest
 import ./grid { columns, rows }
+import ./marks { Marks, Overlay }
 import ./moss
 
-pub view Moss() {
+pub view Clearing(marks: Marks, children: view()) {
+  <div class="clearing">
+    <Moss/>
+    <Overlay
+      id="marks"
+      class.lit={marks != :blank}
+      marks={marks}
+      cell_pixels={10}
+      aria-hidden="true"
+    />
+    children()
+  </div>
+}
+
+view Moss() {
   task draw {
     restart on forest.carpet
 

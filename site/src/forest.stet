@@ -3,6 +3,7 @@ import random
 import ./carpet { Carpet }
 import ./motion
 import ./outing { Share }
+import ./trail
 import ./walk { Walk }
 
 // A tick lasts a whole number of frames, which keeps the pace even. That makes about 20 a second.
@@ -10,22 +11,30 @@ const shortest_tick_ms = 46.0
 
 pub var carpet = Carpet(fresh_seed())
 
-// How far the latest walk has got.
+// The figure that's in the clearing, and how far its walk has got.
+pub var walk = trail.walk_for(fresh_seed(), 0)
 pub var tick = 0
+
+pub live has_stopped = @tick >= @walk.ticks
 
 pub fn fresh_seed() -> Int { Random.below(1_000_000_000_000) }
 
-// Plays a walk from the tick `from` to its end. No tick is ever skipped, since that would lose
-// shared motion, so a slow device slows the walk and a hidden tab pauses it.
-pub fn play(walk: Walk, share: Share, from: Int = 0) {
+// Puts a figure at the start of its walk, which doesn't disturb a single fleck.
+pub fn place(next: Walk) {
+  @walk = next
+  @tick = 0
+}
+
+// Plays the rest of the walk. No tick is ever skipped, since that would lose shared motion, so a
+// slow device slows the walk and a hidden tab pauses it.
+pub fn play(share: Share) {
   var rng = random.new(fresh_seed())
-  @tick = from
   var last_tick = await Window.next_frame()
-  while @tick < walk.ticks {
+  while not @has_stopped {
     now = await Window.next_frame()
     if now - last_tick < shortest_tick_ms { continue }
     last_tick = now
-    @carpet.rearrange(motion.shuffle_for(walk, @tick, share, edit rng))
+    @carpet.rearrange(motion.shuffle_for(@walk, @tick, share, edit rng))
     @tick += 1
   }
 }

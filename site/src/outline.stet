@@ -16,3 +16,6 @@ pub fn Outline.of(take cells: List<Part?>) -> Outline? {
   if cells.size != cell_count or not (0 < area(cells) <= cell_count / 8) { return none }
   Outline { cells }
 }
+
+// Whether each cell is inside the outline.
+pub fn Outline.mask(self) -> List<Bool> { @cells.map(part => part is not none) }

@@ -1,0 +1,76 @@
+// The first screen, where creatures parade past to show how the forest works.
+import icons { Icon }
+import ./clearing { Clearing }
+import ./forest
+import ./marks { Marks }
+import ./trail
+
+pub view Welcome() {
+  var seed = forest.fresh_seed()
+  var figures_shown = 0
+  var is_frozen = Window.matches_media("(prefers-reduced-motion: reduce)")
+  var is_lit = false
+
+  live marks = if @is_lit {
+    Marks.spotlight(forest.walk.outline_at(forest.tick))
+  } else {
+    Marks.blank
+  }
+
+  // The figure is lit only after a pause, so that it's first seen to vanish.
+  fn light_up() {
+    await sleep(1500ms)
+    @is_lit = true
+  }
+
+  task parade {
+    restart on @is_frozen
+
+    if @is_frozen {
+      await light_up()
+      return
+    }
+
+    loop {
+      @is_lit = false
+      if forest.has_stopped {
+        @figures_shown += 1
+        forest.place(trail.walk_for(@seed, @figures_shown))
+      }
+
+      if forest.tick == 0 { await sleep(800ms) }
+      await forest.play(100)
+      await light_up()
+      await sleep(2s)
+    }
+  }
+
+  <main class="scene">
+    <Clearing marks={@marks}>
+      if @is_lit {
+        <p class="caption">"A {forest.walk.creature.label.lower_ascii()}, standing still"</p>
+      }
+    </Clearing>
+    <section class="panel">
+      <h2 class="headline">"Something is standing in this moss."</h2>
+      <p class="lead">
+        "It matches the forest speckle for speckle, so no screenshot can show it. It exists only while it moves."
+      </p>
+      <ol class="steps">
+        <li><b>"Watch"</b>" it walk a few steps."</li>
+        <li><b>"Paint"</b>" where it stopped, antlers and all."</li>
+        <li><b>"Go deeper,"</b>" where fewer flecks move together."</li>
+      </ol>
+      <div class="actions">
+        <button on.click={@is_frozen = not @is_frozen}>
+          if @is_frozen {
+            <Icon name={icons.play}/>"Let it move"
+          } else {
+            <Icon name={icons.pause}/>"Freeze it"
+          }
+        </button>
+      </div>
+      <small>"Deeper levels fill the picture with a fine flicker."</small>
+    </section>
+  </main>
+}

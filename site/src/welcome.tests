@@ -1,0 +1,46 @@
+import test_tabs { becomes_true, css, open_tab, wait }
+import ./grid { Cell, columns }
+import ./helpers { mark_at, moss_at }
+
+with test_tabs
+
+// Cells spread over the whole clearing, so that any figure covers some.
+const lattice = List.filled_by(96, i => Cell((8 + i / 12 * 16) * columns + 8 + i % 12 * 16))
+
+test "the first screen is a still green carpet, until part of it shuffles" {
+  tab = open_tab("/")
+  wait(100ms)
+  at_first = moss_at(tab, lattice)
+  expect at_first.all(color => color.g > color.r and color.g > color.b)
+  wait(500ms)
+  expect moss_at(tab, lattice) == at_first
+
+  wait(2s)
+  later = moss_at(tab, lattice)
+  changed = List.filled_by(96, i => later[i] != at_first[i]).count(differs => differs)
+  expect 0 < changed < 40
+}
+
+test "freezing stops every fleck, and shows the figure only after it has vanished" {
+  tab = open_tab("/")
+  wait(2s)
+  tab.click("Freeze it")
+  frozen = moss_at(tab, lattice)
+  wait(1s)
+  expect mark_at(tab, 0).a == 0
+  wait(1s)
+  expect mark_at(tab, 0).a > 0 and tab.is_visible("A stag, standing still")
+  expect moss_at(tab, lattice) == frozen
+
+  tab.click("Let it move")
+  wait(500ms)
+  expect mark_at(tab, 0).a == 0 and moss_at(tab, lattice) != frozen
+}
+
+test "another creature follows the stag" {
+  tab = open_tab("/")
+  expect becomes_true(7s, () => tab.is_visible("A stag, standing still"))
+  expect becomes_true(3s, () => tab.count(css(".caption")) == 0)
+  expect becomes_true(7s, () => tab.count(css(".caption")) == 1)
+  expect not tab.is_visible("A stag, standing still")
+}
