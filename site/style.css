@@ -11,6 +11,9 @@
   --ink: #edf3dc;
   --faint: #a2b59a;
   --leaf: #b9dc62;
+  --inside: #ffcf5c;
+  --outside: #d65476;
+  --missed: #84c8ff;
   --gutter: clamp(0.75rem, 2vw, 1.75rem);
   --bar-height: 4.25rem;
   --panel-width: 19.5rem;
@@ -110,6 +113,51 @@ button.primary:not(:disabled):hover { background: #cdee7c }
   font-size: 0.8rem;
   text-align: center;
 }
+
+.panel hgroup { display: grid; gap: 0.4rem }
+.panel .eyebrow { color: var(--leaf); font-size: 0.75rem; letter-spacing: 0.12em; text-transform: uppercase }
+
+/* Painting */
+
+#surface { position: absolute; inset: 0; border-radius: inherit; overflow: hidden; touch-action: none }
+#surface.open { cursor: crosshair }
+#surface svg { display: block; width: 100%; height: 100%; pointer-events: none }
+.brush { fill: rgb(255 255 255 / 0.15); stroke: #fff; stroke-width: 0.4 }
+
+/* The verdict */
+
+.match { display: grid; grid-template-columns: 1fr auto; align-items: baseline; gap: 0.4rem }
+.match strong { font: 2.4rem / 1 var(--font-heading) }
+.match.found strong { color: var(--inside) }
+.gauge { position: relative; grid-column: 1 / -1; height: 0.45rem; border-radius: 1rem; background: var(--line) }
+.gauge span { display: block; height: 100%; border-radius: inherit; background: var(--faint) }
+.found .gauge span { background: var(--inside) }
+.gauge i { position: absolute; top: -0.25rem; bottom: -0.25rem; width: 2px; background: var(--ink) }
+
+.cells { display: grid; grid-template-columns: 1fr; gap: 0.3rem; margin: 0 }
+.cells div { display: flex; align-items: center; gap: 0.6rem }
+.cells div::before { content: ""; width: 0.75rem; height: 0.75rem; border-radius: 3px; background: var(--swatch) }
+.cells dt { color: var(--faint) }
+.cells dd { margin: 0 0 0 auto; font-variant-numeric: tabular-nums }
+.inside { --swatch: var(--inside) }
+.outside { --swatch: var(--outside) }
+.missed { --swatch: var(--missed) }
+
+.parts { display: flex; flex-wrap: wrap; gap: 0.35rem; margin: 0; padding: 0; list-style: none }
+
+.parts li {
+  display: flex;
+  align-items: center;
+  gap: 0.35rem;
+  margin: 0;
+  padding: 0.15rem 0.65rem;
+  border: 1px solid rgb(255 207 92 / 0.35);
+  border-radius: 1rem;
+  color: var(--inside);
+  font-size: 0.85rem;
+}
+
+.parts li.unseen { border: 1px dashed rgb(132 200 255 / 0.55); color: var(--missed) }
 
 /* On a phone or an upright tablet, the panel goes below the clearing. */
 @media (max-aspect-ratio: 1), (max-width: 560px) {

@@ -1,3 +1,5 @@
+import ./game
+import ./play { Play }
 import ./welcome { Welcome }
 
 view Page() {
@@ -5,6 +7,6 @@ view Page() {
     <header class="bar">
       <h1>"Only When They " <em>"Move"</em></h1>
     </header>
-    <Welcome/>
+    if game.phase == :welcome { <Welcome/> } else { <Play/> }
   </div>
 }

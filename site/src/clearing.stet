@@ -10,7 +10,7 @@ pub view Clearing(marks: Marks, children: view()) {
     <Moss/>
     <Overlay
       id="marks"
-      class.lit={marks != :blank}
+      class.lit={marks is :spotlight(_) | :verdict(_, _)}
       marks={marks}
       cell_pixels={10}
       aria-hidden="true"

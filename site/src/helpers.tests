@@ -1,6 +1,11 @@
 // What the page tests share.
-import test_tabs { BrowserTab, TestColor, css }
+import test_tabs { BrowserTab, TestColor, becomes_true, css, open_tab, wait }
 import ./grid { Cell, column_of, columns, row_of }
+import ./outline { Outline }
+import ./parts { Part }
+import ./trail
+
+const seed = 7
 
 // Where the middle of a cell is, in pixels from the corner of the clearing.
 pub fn pixel_of(tab: BrowserTab, cell: Cell) -> (F64, F64) {
@@ -18,4 +23,56 @@ pub fn moss_at(tab: BrowserTab, cells: [Cell]) -> List<TestColor> {
     (x, y) = pixel_of(tab, cell)
     tab.color_at(css("#moss"), x, y)
   })
+}
+
+// The final outline of a figure in the forest that `enter_forest` opens. They're numbered from 0.
+pub fn figure(number: Size) -> Outline { trail.walk_for(seed, number).final_outline() }
+
+pub fn cells_of(outline: Outline, part: Part) -> List<Cell> {
+  List.filled_by(outline.cells.size, cell => Cell(cell)).filter(cell => outline.cells[cell] == part)
+}
+
+pub fn cell(column: Int, row: Int) -> Cell { row * columns + column }
+
+pub fn enter_forest() -> BrowserTab {
+  tab = open_tab("/?forest={seed}")
+  tab.click("Enter the forest")
+  tab
+}
+
+pub fn wait_for_stop(tab: BrowserTab) {
+  expect becomes_true(6s, () => tab.is_visible("It has stopped."))
+}
+
+pub fn point_at_cell(tab: BrowserTab, target: Cell) {
+  (x, y) = pixel_of(tab, target)
+  tab.point_at(css("#surface"), x, y)
+}
+
+pub fn drag_through(tab: BrowserTab, path: [Cell]) {
+  point_at_cell(tab, path[0])
+  tab.pointer_down()
+  for target in path[1..] { point_at_cell(tab, target) }
+  tab.pointer_up()
+}
+
+pub fn is_painted(tab: BrowserTab, target: Cell) -> Bool { mark_at(tab, target).a > 0 }
+
+// Scribbles to and fro over the given parts of a figure, a little way in from their ends.
+pub fn paint_parts(tab: BrowserTab, outline: Outline, parts: [Part]) {
+  for part in parts {
+    var path = List<Cell>()
+    cells = cells_of(outline, part)
+    for row in row_of(cells[0]) + 2..=row_of(cells[cells.size - 1]) by 6 {
+      line = cells.filter(it => row_of(it) == row)
+      path.extend([line[line.size / 20], line[line.size * 19 / 20]])
+    }
+
+    drag_through(tab, path)
+  }
+}
+
+pub fn go_on(tab: BrowserTab, label: Str = "Next figure") {
+  wait(600ms)
+  tab.click(label)
 }

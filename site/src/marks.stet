@@ -2,11 +2,18 @@
 import browser
 import ./grid { cell_at, cell_count, column_of, columns, row_of, rows }
 import ./outline { Outline }
+import ./painting { Painting }
 
-pub type Marks = blank | spotlight(Outline)
+pub type Marks = blank | spotlight(Outline) | paint(Painting) | verdict(Painting, Outline)
 
 const dusk = "rgb(4 10 7 / 0.62)"
 const moonlight = "#f6f8e4"
+const wet_paint = "rgb(255 207 92 / 0.6)"
+
+// These three match the key beside the score, in style.css.
+const inside_color = "rgb(255 207 92 / 0.85)"
+const outside_color = "rgb(214 84 118 / 0.55)"
+const missed_color = "rgb(132 200 255 / 0.7)"
 
 pub view Overlay(marks: Marks, cell_pixels: Int, ...canvas) {
   var surface: HTMLCanvasElement? = none
@@ -35,6 +42,15 @@ fn draw(pen: CanvasRenderingContext2D, marks: Marks) {
     :spotlight(outline) => {
       figure = outline.mask()
       fill(pen, dusk, cell => not figure[cell])
+      trace(pen, moonlight, figure)
+    }
+    :paint(painting) => fill(pen, wet_paint, cell => painting.cells[cell])
+    :verdict(painting, outline) => {
+      (painted, figure) = (painting.cells, outline.mask())
+      fill(pen, dusk, cell => not figure[cell])
+      fill(pen, inside_color, cell => figure[cell] and painted[cell])
+      fill(pen, outside_color, cell => not figure[cell] and painted[cell])
+      fill(pen, missed_color, cell => figure[cell] and not painted[cell])
       trace(pen, moonlight, figure)
     }
   }

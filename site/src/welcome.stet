@@ -2,6 +2,7 @@
 import icons { Icon }
 import ./clearing { Clearing }
 import ./forest
+import ./game
 import ./marks { Marks }
 import ./trail
 
@@ -62,6 +63,7 @@ pub view Welcome() {
         <li><b>"Go deeper,"</b>" where fewer flecks move together."</li>
       </ol>
       <div class="actions">
+        <button class="primary" on.click={game.begin()}>"Enter the forest"</button>
         <button on.click={@is_frozen = not @is_frozen}>
           if @is_frozen {
             <Icon name={icons.play}/>"Let it move"

@@ -1,0 +1,57 @@
+// The screen on which a figure is watched, painted and revealed.
+import ./clearing { Clearing }
+import ./easel
+import ./game
+import ./marks { Marks }
+import ./outing { share_at }
+import ./surface { Surface }
+import ./verdict { Verdict }
+
+pub view Play() {
+  live revealed = if game.phase == :revealed { game.entries.last() } else { none }
+  live marks = match @revealed {
+    some(entry) => Marks.verdict(entry.painting, entry.outline)
+    none => Marks.paint(easel.painting)
+  }
+
+  <main class="scene">
+    <Clearing marks={@marks}>
+      if @revealed is none { <Surface/> }
+    </Clearing>
+    <section class="panel">
+      if @revealed is some(entry) { <Verdict entry={entry}/> } else { <Prompt/> }
+    </section>
+  </main>
+}
+
+view Prompt() {
+  live share = share_at(game.outing.level())
+
+  <hgroup role="status">
+    <p class="eyebrow">"Figure {game.entries.size + 1}"</p>
+    if game.phase == :watching {
+      <h2 class="headline">"Watch…"</h2>
+      <p class="lead">
+        if @share == 100 {
+          "All of its flecks move together. It walks only once, so remember where it stops."
+        } else {
+          "Only {@share}% of its flecks move together. Look for a drift in the rustling."
+        }
+      </p>
+    } else {
+      <h2 class="headline">"It has stopped."</h2>
+      <p class="lead">
+        "Paint where it's standing now. Paint that lands outside it counts against you."
+      </p>
+    }
+  </hgroup>
+  <div class="actions">
+    <button
+      class.primary={not easel.painting.is_blank()}
+      disabled={game.phase != :painting}
+      on.click={game.reveal_figure()}
+    >
+      if game.phase == :painting and easel.painting.is_blank() { "I saw nothing" } else { "Reveal" }
+    </button>
+  </div>
+}

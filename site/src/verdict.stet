@@ -1,0 +1,53 @@
+// The panel that says how a painting did.
+import icons { Icon }
+import ./game
+import ./journal { Entry }
+import ./score { Score, Sighting, passing_percent }
+
+pub view Verdict(entry: Entry) {
+  live name = entry.walk.creature.label.lower_ascii()
+
+  <hgroup role="status">
+    <p class="eyebrow">"Figure {game.entries.size}"</p>
+    <h2 class="headline">
+      if entry.score.is_found() { "You found the {@name}." } else { "The {@name} got away." }
+    </h2>
+  </hgroup>
+  <Match score={entry.score}/>
+  <Parts sightings={entry.sightings}/>
+  <div class="actions">
+    <button class="primary" autofocus on.click={game.go_on()}>"Next figure"</button>
+  </div>
+}
+
+view Match(score: Score) {
+  <div class="match" class.found={score.is_found()}>
+    <p><strong>"{score.percent()}%"</strong>" match"</p>
+    <small>"{passing_percent}% finds it"</small>
+    <div class="gauge" aria-hidden="true">
+      <span style.width="{score.percent()}%"></span>
+      <i style.left="{passing_percent}%"></i>
+    </div>
+  </div>
+  <dl class="cells">
+    <div class="inside"><dt>"Cells painted inside"</dt><dd>{score.inside.with_commas()}</dd></div>
+    <div class="outside">
+      <dt>"Cells painted outside"</dt><dd>{score.outside.with_commas()}</dd>
+    </div>
+    <div class="missed"><dt>"Cells left unpainted"</dt><dd>{score.missed.with_commas()}</dd></div>
+  </dl>
+}
+
+view Parts(sightings: [Sighting]) {
+  <ul class="parts" aria-label="Body parts">
+    for sighting in sightings key sighting.part {
+      <li class.unseen={not sighting.is_seen}>
+        <Icon name={if sighting.is_seen { icons.eye } else { icons.eye_off }}/>
+        {sighting.part.label}
+        <span class="sr-only">
+          if sighting.is_seen { " seen" } else { " unseen" }
+        </span>
+      </li>
+    }
+  </ul>
+}
