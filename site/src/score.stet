@@ -4,8 +4,12 @@ import ./outline { Outline, area }
 import ./painting { Painting }
 import ./parts { Part }
 
-// A figure is found by a match of at least this many percent.
-pub const passing_percent = 40
+// A figure is found by a match of at least this many percent. That forgives a shaky hand and a
+// memory that's several cells out, while a blind guess reaches it about one time in ten.
+pub const passing_percent = 30
+
+// A part is seen once this many percent of it are painted.
+pub const seen_percent = 40
 
 pub type Count = Int where 0 <= it <= cell_count
 
@@ -43,7 +47,7 @@ pub fn Score.percent(self) -> Int {
 }
 
 pub fn Score.is_found(self) -> Bool {
-  claim result == (@inside > 0 and 3 * @inside >= 2 * (@outside + @missed))
+  claim result == (@inside > 0 and 7 * @inside >= 3 * (@outside + @missed))
 
   @percent() >= passing_percent
 }
@@ -72,12 +76,12 @@ fn is_covered(part: Part, painting: Painting, outline: Outline) -> Bool {
     if painting.cells[cell] { painted += 1 }
   }
 
-  100 * painted >= passing_percent * size
+  100 * painted >= seen_percent * size
 }
 
-// Painting a third of the clearing or more, let alone all of it, finds no figure and sees no part.
+// Painting half of the clearing or more, let alone all of it, finds no figure and sees no part.
 pub proof fn blanket_never_wins(painting: Painting, outline: Outline) {
-  require 3 * painting.cells.count(is_painted => is_painted) >= cell_count
+  require 2 * painting.cells.count(is_painted => is_painted) >= cell_count
   claim not Score.of(painting, outline).is_found()
   claim not sightings(painting, outline).any(sighting => sighting.is_seen)
 }

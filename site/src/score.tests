@@ -29,11 +29,11 @@ test "the score counts painted cells inside and outside the outline" {
   expect score.percent() == 58
 }
 
-test "a figure is found from 40 percent up" {
-  expect Score.of(painted(0, 40), figure()).is_found()
-  expect not Score.of(painted(0, 39), figure()).is_found()
-  expect Score.of(painted(0, 250), figure()).is_found()
-  expect not Score.of(painted(0, 251), figure()).is_found()
+test "a figure is found from 30 percent up" {
+  expect Score.of(painted(0, 30), figure()).is_found()
+  expect not Score.of(painted(0, 29), figure()).is_found()
+  expect Score.of(painted(0, 333), figure()).is_found()
+  expect not Score.of(painted(0, 334), figure()).is_found()
 }
 
 test "painting everything, or nothing, scores nothing" {

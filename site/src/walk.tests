@@ -4,6 +4,7 @@ import ./grid { cell_count, column_of, columns, row_of, rows }
 import ./outline { area }
 import ./painting { Painting }
 import ./score { Score, sightings }
+import ./shapes { Point, Stroke }
 
 fn walk_of(creature: Creature, seed: Int) -> Walk {
   var rng = random.new(seed)
@@ -56,4 +57,14 @@ test "painting where a figure started doesn't find it" (creature: Creature, seed
   }
 
   expect not Score.of(painting, walk.final_outline()).is_found()
+}
+
+test "a blob that's painted blindly seldom finds a figure" {
+  (x, radius) = (each(50.0, 96.0, 140.0), each(14.0, 22.0))
+  (from, to) = (Point { x: x - 18.0, y: 74.0 }, Point { x: x + 18.0, y: 74.0 })
+  var blob = Painting()
+  blob.paint(Stroke { from, to, from_radius: radius, to_radius: radius }.cells())
+
+  walks = List.filled_by(300, seed => walk_of(Creature.all[seed % Creature.all.size], seed))
+  expect walks.count(walk => Score.of(blob, walk.final_outline()).is_found()) <= 50
 }
