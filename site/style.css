@@ -114,6 +114,7 @@ button.primary:not(:disabled):hover { background: #cdee7c }
   text-align: center;
 }
 
+.panel hgroup.prompt { align-content: start; min-height: 8.75rem }
 .panel hgroup { display: grid; gap: 0.4rem }
 .panel .eyebrow { color: var(--leaf); font-size: 0.75rem; letter-spacing: 0.12em; text-transform: uppercase }
 
@@ -158,6 +159,16 @@ button.primary:not(:disabled):hover { background: #cdee7c }
 }
 
 .parts li.unseen { border: 1px dashed rgb(132 200 255 / 0.55); color: var(--missed) }
+
+/* The tools */
+
+.toolbox { display: grid; gap: 0.75rem; min-width: 0; margin: 0; padding: 0; border: 0 }
+.toolbox .buttons { display: grid; grid-template-columns: repeat(3, minmax(0, 1fr)); gap: 0.4rem }
+.toolbox button { padding-inline: 0.4rem }
+.toolbox .tool { flex-direction: column; gap: 0.2rem; height: auto; padding-block: 0.6rem }
+.toolbox .tool[aria-pressed="true"] { border-color: var(--inside); background: #33341a; color: var(--inside) }
+.toolbox label { grid-template-columns: auto 1fr; align-items: center; gap: 0.75rem; color: var(--faint) }
+.toolbox input { accent-color: var(--inside) }
 
 /* On a phone or an upright tablet, the panel goes below the clearing. */
 @media (max-aspect-ratio: 1), (max-width: 560px) {

@@ -5,6 +5,7 @@ import ./game
 import ./marks { Marks }
 import ./outing { share_at }
 import ./surface { Surface }
+import ./toolbox { Toolbox }
 import ./verdict { Verdict }
 
 pub view Play() {
@@ -27,7 +28,7 @@ pub view Play() {
 view Prompt() {
   live share = share_at(game.outing.level())
 
-  <hgroup role="status">
+  <hgroup class="prompt" role="status">
     <p class="eyebrow">"Figure {game.entries.size + 1}"</p>
     if game.phase == :watching {
       <h2 class="headline">"Watch…"</h2>
@@ -45,6 +46,7 @@ view Prompt() {
       </p>
     }
   </hgroup>
+  <Toolbox/>
   <div class="actions">
     <button
       class.primary={not easel.painting.is_blank()}

@@ -51,3 +51,32 @@ pub fn Stroke.cells(self) -> List<Cell> {
 
   cells
 }
+
+// The cells that a path winds round, once its end is joined to its start.
+pub fn cells_within(path: [Point]) -> List<Cell> {
+  var cells = List<Cell>()
+  for row in 0..rows {
+    crossings = crossings_at(path, F64(row) + 0.5)
+    for column in 0..columns {
+      winding = crossings.sum(it => if it.x < F64(column) + 0.5 { it.direction } else { 0 })
+      if winding != 0 and cell_at(column, row) is some(cell) { cells.push(cell) }
+    }
+  }
+
+  cells
+}
+
+// A place where a path passes a given height. `direction` is 1 going down, and -1 going up.
+data Crossing { x: F64, direction: Int }
+
+fn crossings_at(path: [Point], y: F64) -> List<Crossing> {
+  var crossings = List<Crossing>()
+  for i, from in path {
+    to = path[(i + 1) % path.size]
+    if (from.y <= y) == (to.y <= y) { continue }
+    x = blend(from.x, to.x, (y - from.y) / (to.y - from.y))
+    crossings.push(Crossing { x, direction: if to.y > from.y { 1 } else { -1 } })
+  }
+
+  crossings
+}

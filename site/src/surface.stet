@@ -14,12 +14,12 @@ pub view Surface() {
     on.pointerdown={if event.button == 0 { easel.press(event.id, point_of(event)) }}
     on.pointermove={easel.move(event.id, point_of(event))}
     on.pointerup={easel.lift(event.id)}
-    on.pointercancel={easel.lift(event.id)}
+    on.pointercancel={easel.cancel(event.id)}
     on.pointerleave={easel.leave()}
   >
     <svg viewBox="0 0 {columns} {rows}" aria-hidden="true">
       if easel.is_open and easel.cursor is some(cursor) {
-        <circle class="brush" cx={cursor.x} cy={cursor.y} r={easel.radius}/>
+        <circle class="brush" cx={cursor.x} cy={cursor.y} r={easel.reach}/>
       }
     </svg>
   </div>
