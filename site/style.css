@@ -123,6 +123,7 @@ button.primary:not(:disabled):hover { background: #cdee7c }
 #surface { position: absolute; inset: 0; border-radius: inherit; overflow: hidden; touch-action: none }
 #surface.open { cursor: crosshair }
 #surface svg { display: block; width: 100%; height: 100%; pointer-events: none }
+@media (hover: none) { .keys { display: none } }
 .brush { fill: rgb(255 255 255 / 0.15); stroke: #fff; stroke-width: 0.4 }
 
 /* The verdict */

@@ -48,6 +48,9 @@ view Prompt() {
   </hgroup>
   <Toolbox/>
   <div class="actions">
+    <small class="keys">
+      "Or move with the arrow keys, and hold " <kbd>"Space"</kbd> " to paint."
+    </small>
     <button
       class.primary={not easel.painting.is_blank()}
       disabled={game.phase != :painting}

@@ -1,0 +1,63 @@
+import test_tabs { css }
+import ./helpers { cell, enter_forest, is_painted, pixel_of, point_at_cell, wait_for_stop }
+
+with test_tabs
+
+test "the keyboard alone can paint and reveal" {
+  tab = enter_forest()
+  wait_for_stop(tab)
+  tab.press("enter")
+  expect tab.is_visible("It has stopped.")
+
+  for _ in 0..10 { tab.press("up") }
+  tab.key_down("space")
+  for _ in 0..10 { tab.press("right") }
+  tab.key_up("space")
+  for _ in 0..10 { tab.press("down") }
+  expect is_painted(tab, cell(96, 34)) and is_painted(tab, cell(126, 34))
+  expect not is_painted(tab, cell(96, 64)) and not is_painted(tab, cell(126, 64))
+
+  tab.press("enter")
+  expect tab.is_focused("Next figure")
+}
+
+test "a key that's let go elsewhere doesn't leave the brush down" {
+  tab = enter_forest()
+  wait_for_stop(tab)
+  tab.key_down("space")
+  tab.focus("Size")
+  tab.key_up("space")
+  tab.focus(css("#surface"))
+  for _ in 0..10 { tab.press("down") }
+  expect is_painted(tab, cell(96, 64)) and not is_painted(tab, cell(96, 90))
+}
+
+test "a second finger neither paints nor ends the first one's stroke" {
+  tab = enter_forest()
+  wait_for_stop(tab)
+  (start, end, palm) =
+    (pixel_of(tab, cell(20, 20)), pixel_of(tab, cell(80, 20)), pixel_of(tab, cell(50, 90)))
+  tab.finger_down(css("#surface"), start.0, start.1)
+  tab.finger_down(css("#surface"), palm.0, palm.1, finger: 2)
+  tab.finger_move(css("#surface"), palm.0 + 9.0, palm.1, finger: 2)
+  tab.finger_up(finger: 2)
+  tab.finger_move(css("#surface"), end.0, end.1)
+  tab.finger_up()
+  expect is_painted(tab, cell(50, 20)) and is_painted(tab, cell(80, 20))
+  expect not is_painted(tab, cell(50, 90)) and not is_painted(tab, cell(35, 55))
+}
+
+test "revealing in the middle of an outline fills it first" {
+  tab = enter_forest()
+  wait_for_stop(tab)
+  tab.press("o")
+  point_at_cell(tab, cell(4, 4))
+  tab.pointer_down()
+  for corner in [cell(24, 4), cell(24, 24), cell(4, 24)] { point_at_cell(tab, corner) }
+  tab.press("enter")
+  tab.pointer_up()
+
+  // The loop holds 20 by 20 cells, and its line adds at most a cell all round.
+  outside = tab.texts(css(".cells .outside dd"))[0].to_int() else 0
+  expect 400 <= outside <= 23 * 23
+}
