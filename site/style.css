@@ -63,6 +63,35 @@ button.primary:not(:disabled):hover { background: #cdee7c }
   gap: var(--gutter);
 }
 
+/* The levels and the lanterns */
+
+.progress { display: flex; align-items: center; gap: 1.25rem }
+.progress > small { font-size: 0.8rem }
+.ladder { display: flex; gap: 0.3rem; margin: 0; padding: 0; list-style: none }
+
+.ladder li {
+  display: grid;
+  grid-template-columns: 1fr 1fr;
+  gap: 2px;
+  width: 2.5rem;
+  margin: 0;
+  color: #7d9279;
+  font-size: 0.75rem;
+  text-align: center;
+}
+
+.ladder li span { grid-column: 1 / -1 }
+.ladder li[aria-current] { color: var(--ink); font-weight: 700 }
+.ladder i { height: 5px; border-radius: 3px; background: var(--line) }
+.ladder [aria-current] i { background: #55745a }
+.ladder li i.filled { background: var(--leaf) }
+
+.lanterns { display: flex; gap: 0.1rem; color: #3c5441; font-size: 1.25rem }
+.lanterns svg { width: 1em; height: 1em; transition: color 0.6s }
+.lanterns .burning { color: var(--inside); fill: rgb(255 207 92 / 0.45); filter: drop-shadow(0 0 5px rgb(255 190 70 / 0.6)) }
+
+@media (max-width: 940px) { .progress > small { display: none } }
+
 /* The clearing */
 
 .clearing {
@@ -176,4 +205,8 @@ button.primary:not(:disabled):hover { background: #cdee7c }
   .app { width: auto; padding: 0 var(--gutter) var(--gutter) }
   .scene { grid-template-columns: minmax(0, 1fr) }
   .headline { font-size: 1.7rem }
+  .bar { flex-wrap: wrap; gap: 0.4rem 1rem; height: auto; padding-block: 0.75rem }
+  .progress { flex: 1 0 18rem; gap: 0.75rem }
+  .ladder { flex: 1 }
+  .ladder li { flex: 1; width: auto }
 }

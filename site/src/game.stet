@@ -50,7 +50,18 @@ pub action reveal_figure() {
   await sleep(500ms)
 }
 
+// The walk can be seen again only once it has been scored.
+pub action replay() {
+  restart if running
+
+  if @phase != :revealed { return }
+  entry = @entries.last() else return
+  forest.place(entry.walk)
+  await forest.play(share_at(entry.level))
+}
+
 pub fn go_on() {
   if @phase != :revealed or reveal_figure.running { return }
+  replay.stop()
   if @outing.is_over() { @phase = :welcome } else { next_figure() }
 }

@@ -76,3 +76,14 @@ pub fn go_on(tab: BrowserTab, label: Str = "Next figure") {
   wait(600ms)
   tab.click(label)
 }
+
+// Plays one figure, which is found by painting its trunk or else given up.
+pub fn play_figure(tab: BrowserTab, number: Size, finds: Bool) {
+  wait_for_stop(tab)
+  if finds {
+    paint_parts(tab, figure(number), [:head, :body])
+    tab.click("Reveal")
+  } else {
+    tab.click("I saw nothing")
+  }
+}

@@ -1,6 +1,7 @@
 // The screen on which a figure is watched, painted and revealed.
 import ./clearing { Clearing }
 import ./easel
+import ./forest
 import ./game
 import ./marks { Marks }
 import ./outing { share_at }
@@ -11,6 +12,7 @@ import ./verdict { Verdict }
 pub view Play() {
   live revealed = if game.phase == :revealed { game.entries.last() } else { none }
   live marks = match @revealed {
+    some(_) if game.replay.running => Marks.spotlight(forest.walk.outline_at(forest.tick))
     some(entry) => Marks.verdict(entry.painting, entry.outline)
     none => Marks.paint(easel.painting)
   }

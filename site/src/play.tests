@@ -1,7 +1,7 @@
 import test_tabs { css, wait }
 import ./helpers {
   cell, cells_of, drag_through, enter_forest, figure, go_on, is_painted, mark_at, moss_at,
-  paint_parts, point_at_cell, wait_for_stop,
+  paint_parts, play_figure, point_at_cell, wait_for_stop,
 }
 import ./outline { area }
 
@@ -95,6 +95,30 @@ test "a double click doesn't skip the verdict, and the next figure starts clean"
   go_on(tab)
   expect tab.is_visible("Watch…") and tab.has_text(css(".eyebrow"), "2")
   expect not is_painted(tab, cell(10, 10))
+}
+
+test "a replay lights the figure as it walks, and leaves the score alone" {
+  tab = enter_forest()
+  play_figure(tab, 0, true)
+  (score, body) = (tab.texts(css(".cells dd")), cells_of(figure(0), :body))
+  tab.click("Watch it again")
+  wait(100ms)
+  expect mark_at(tab, body[0]).r < 20
+
+  wait(4s)
+  expect mark_at(tab, body[body.size / 2]).r > 240 and tab.texts(css(".cells dd")) == score
+  expect tab.count(css(".ladder .filled")) == 1
+}
+
+test "going on in the middle of a replay doesn't start the next figure early, or light it" {
+  tab = enter_forest()
+  play_figure(tab, 0, false)
+  tab.click("Watch it again")
+  go_on(tab)
+  sample = List.filled_by(60, i => cell(10 + i % 12 * 15, 30 + i / 12 * 15))
+  still = moss_at(tab, sample)
+  wait(1s)
+  expect moss_at(tab, sample) == still and not is_painted(tab, 0)
 }
 
 test "a hidden tab doesn't miss the walk" {

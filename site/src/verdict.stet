@@ -2,6 +2,7 @@
 import icons { Icon }
 import ./game
 import ./journal { Entry }
+import ./outing { Outing, level_count, share_at }
 import ./score { Score, Sighting, passing_percent }
 
 pub view Verdict(entry: Entry) {
@@ -12,12 +13,29 @@ pub view Verdict(entry: Entry) {
     <h2 class="headline">
       if entry.score.is_found() { "You found the {@name}." } else { "The {@name} got away." }
     </h2>
+    <p class="lead outlook">{outlook(game.outing, entry)}</p>
   </hgroup>
   <Match score={entry.score}/>
   <Parts sightings={entry.sightings}/>
   <div class="actions">
     <button class="primary" autofocus on.click={game.go_on()}>"Next figure"</button>
+    <button on.click={game.replay()}><Icon name={icons.rotate_ccw}/>"Watch it again"</button>
   </div>
+}
+
+// What this verdict means for the rest of the outing.
+fn outlook(outing: Outing, entry: Entry) -> Text {
+  if outing.levels_cleared == level_count {
+    "That was the deepest level of the forest."
+  } else if outing.is_over() {
+    "Your last lantern has gone out."
+  } else if not entry.score.is_found() {
+    "A lantern goes out. You have {outing.lanterns_left()} left."
+  } else if outing.is_halfway() {
+    "Find the next one too, to clear this level."
+  } else {
+    "Two in a row. From here, only {share_at(outing.level())}% of the flecks move together."
+  }
 }
 
 view Match(score: Score) {

@@ -1,0 +1,45 @@
+import test_tabs { BrowserTab, css, wait }
+import ./helpers { cell, enter_forest, go_on, moss_at, play_figure }
+
+with test_tabs
+
+// The current level, the marks filled on the ladder, and the lanterns that are burning.
+fn standing(tab: BrowserTab) -> (Text, Int, Int) {
+  level = tab.texts(css(".ladder [aria-current=step]")).join(",")
+  (level, tab.count(css(".ladder .filled")), tab.count(css(".lanterns .burning")))
+}
+
+// Whether the ground rustles during the next figure's walk. No figure comes near the top row.
+fn rustles(tab: BrowserTab) -> Bool {
+  top = List.filled_by(30, i => cell(10 + 5 * i, 0))
+  before = moss_at(tab, top)
+  wait(2s)
+  moss_at(tab, top) != before
+}
+
+test "the figures get harder only after two finds in a row" {
+  set_time_limit(2m)
+  tab = enter_forest()
+  expect standing(tab) == ("100%", 0, 3)
+
+  play_figure(tab, 0, true)
+  expect standing(tab) == ("100%", 1, 3)
+  expect tab.is_visible("Find the next one too, to clear this level.")
+  go_on(tab)
+
+  play_figure(tab, 1, false)
+  expect standing(tab) == ("100%", 0, 2)
+  expect tab.is_visible("A lantern goes out. You have 2 left.")
+  go_on(tab)
+
+  play_figure(tab, 2, true)
+  expect standing(tab) == ("100%", 1, 2)
+  go_on(tab)
+  expect not rustles(tab)
+
+  play_figure(tab, 3, true)
+  expect standing(tab) == ("70%", 2, 2)
+  expect tab.is_visible("Two in a row. From here, only 70% of the flecks move together.")
+  go_on(tab)
+  expect tab.has_text(css(".prompt"), "Only 70% of its flecks") and rustles(tab)
+}
