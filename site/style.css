@@ -27,11 +27,11 @@
 }
 
 body {
-  background: radial-gradient(120% 90% at 35% 0%, #142619, var(--night) 70%) fixed var(--night);
+  background: radial-gradient(120% 90% at 35% 0%, #142619, var(--night) 70%) no-repeat var(--night);
   color: var(--ink);
 }
 
-h1, h2, h3 { font-family: var(--font-heading); font-weight: 500; letter-spacing: -0.01em }
+h1, h2, h3 { margin: 0; outline: none; font-family: var(--font-heading); font-weight: 500; letter-spacing: -0.01em }
 small { color: var(--faint) }
 
 button { min-height: 2.6rem }
@@ -124,9 +124,11 @@ button.primary:not(:disabled):hover { background: #cdee7c }
 /* The panel beside it */
 
 .panel { display: flex; flex-direction: column; gap: 1rem; min-width: 0 }
-.headline { font-size: 2.1rem; line-height: 1.12 }
+.headline { font-size: 2.1rem; text-wrap: balance; line-height: 1.12 }
 .lead { color: var(--faint); font-size: 1.02rem; line-height: 1.5 }
 .actions { display: grid; gap: 0.5rem; margin-top: auto }
+.side-by-side { display: flex; gap: 0.5rem }
+.side-by-side > * { flex: 1 1 auto }
 
 .steps { display: grid; gap: 0.8rem; margin: 0.25rem 0; padding: 0; list-style: none; counter-reset: step }
 .steps li { position: relative; margin: 0; padding-left: 2.25rem; counter-increment: step; line-height: 1.5rem }
@@ -145,7 +147,7 @@ button.primary:not(:disabled):hover { background: #cdee7c }
 
 .panel hgroup.prompt { align-content: start; min-height: 8.75rem }
 .panel hgroup { display: grid; gap: 0.4rem }
-.panel .eyebrow { color: var(--leaf); font-size: 0.75rem; letter-spacing: 0.12em; text-transform: uppercase }
+:is(.panel, .results) .eyebrow { color: var(--leaf); font-size: 0.75rem; letter-spacing: 0.12em; text-transform: uppercase }
 
 /* Painting */
 
@@ -197,8 +199,35 @@ button.primary:not(:disabled):hover { background: #cdee7c }
 .toolbox button { padding-inline: 0.4rem }
 .toolbox .tool { flex-direction: column; gap: 0.2rem; height: auto; padding-block: 0.6rem }
 .toolbox .tool[aria-pressed="true"] { border-color: var(--inside); background: #33341a; color: var(--inside) }
-.toolbox label { grid-template-columns: auto 1fr; align-items: center; gap: 0.75rem; color: var(--faint) }
-.toolbox input { accent-color: var(--inside) }
+.toolbox label { display: grid; grid-template-columns: auto 1fr; align-items: center; gap: 0.75rem; color: var(--faint) }
+.toolbox input { grid-area: 1 / 2; margin: 0 }
+
+/* The results */
+
+.app.reading { width: auto; max-width: 76rem; padding: 0 var(--gutter) 3rem }
+.results { display: grid; grid-template-columns: repeat(auto-fit, minmax(min(100%, 19rem), 1fr)); gap: 1rem }
+.results h2 { font-size: 1.3rem }
+.results > section { display: flex; flex-direction: column; gap: 0.75rem }
+.results .box { padding: 1.25rem; border: 1px solid var(--line); border-radius: 14px; background: rgb(20 38 25 / 0.55) }
+.threshold strong { color: var(--leaf); font: 5.5rem / 1 var(--font-heading) }
+.threshold strong.unmeasured { color: var(--faint); font-size: 2.4rem; line-height: 1.5 }
+
+.tallies { display: grid; gap: 0.7rem; margin: 0 }
+.tallies div { display: grid; grid-template-columns: 4rem 1fr; align-items: center }
+.tallies dt { color: var(--ink) }
+.tallies dd { display: grid; grid-template-columns: 1fr 4.25rem; align-items: center; margin: 0; color: var(--faint); text-align: right }
+.tallies .gauge { grid-column: auto }
+.tallies .gauge span { background: var(--missed) }
+
+.results .notes { grid-column: 1 / -1; margin-top: 0.75rem }
+.notes header { display: flex; flex-wrap: wrap; align-items: baseline; justify-content: space-between; gap: 0.25rem 1rem }
+.notes .key { display: flex; flex-wrap: wrap; gap: 0.25rem 1rem; color: var(--faint); font-size: 0.85rem }
+.notes .key span::before { content: ""; display: inline-block; width: 0.7rem; height: 0.7rem; margin-right: 0.4rem; border-radius: 3px; background: var(--swatch) }
+.notes ol { display: grid; grid-template-columns: repeat(auto-fill, minmax(min(45%, 13rem), 1fr)); gap: 1.25rem 1rem; margin: 0; padding: 0; list-style: none }
+.notes li { display: flex; flex-direction: column; gap: 0.1rem; margin: 0 }
+.notes canvas { width: 100%; height: auto; margin-bottom: 0.4rem; border-radius: 10px; background: #2c5232 }
+.notes h3 { font-size: 1.1rem }
+.notes .unseen { color: var(--missed) }
 
 /* On a phone or an upright tablet, the panel goes below the clearing. */
 @media (max-aspect-ratio: 1), (max-width: 560px) {

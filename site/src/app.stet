@@ -1,15 +1,16 @@
 import ./game
 import ./play { Play }
 import ./progress { Progress }
+import ./results { Results }
 import ./toolbox
 import ./welcome { Welcome }
 
 view Page() {
-  <div class="app dark" on.keydown={toolbox.hear(event)}>
+  <div class="app dark" class.reading={game.phase == :results} on.keydown={toolbox.hear(event)}>
     <header class="bar">
       <h1>"Only When They " <em>"Move"</em></h1>
-      if game.phase != :welcome { <Progress outing={game.outing}/> }
+      if game.phase is not :welcome | :results { <Progress outing={game.outing}/> }
     </header>
-    if game.phase == :welcome { <Welcome/> } else { <Play/> }
+    if game.phase == :welcome { <Welcome/> } else if game.phase == :results { <Results/> } else { <Play/> }
   </div>
 }

@@ -6,7 +6,7 @@ import ./journal { Entry }
 import ./outing { Outing, share_at }
 import ./trail
 
-pub type Phase = welcome | watching | painting | revealed
+pub type Phase = welcome | watching | painting | revealed | results
 
 pub var phase = Phase.welcome
 pub var outing = Outing()
@@ -16,12 +16,15 @@ pub var entries = List<Entry>()
 pub var seed = router.query("forest")?.to_int() else forest.fresh_seed()
 
 pub fn begin() {
+  // The player has seen where this forest's figures stop, so a second outing gets new ones.
+  if @phase == :results { @seed = forest.fresh_seed() }
   @outing = Outing()
   @entries = []
   next_figure()
 }
 
 fn next_figure() {
+  replay.stop()
   easel.reset()
   forest.place(trail.walk_for(@seed, @entries.size))
   @phase = :watching
@@ -61,7 +64,14 @@ pub action replay() {
 }
 
 pub fn go_on() {
-  if @phase != :revealed or reveal_figure.running { return }
-  replay.stop()
-  if @outing.is_over() { @phase = :welcome } else { next_figure() }
+  if not can_leave_verdict() { return }
+  if @outing.is_over() { finish() } else { next_figure() }
 }
+
+pub fn finish() {
+  if not can_leave_verdict() { return }
+  replay.stop()
+  @phase = :results
+}
+
+fn can_leave_verdict() -> Bool { @phase == :revealed and not reveal_figure.running }

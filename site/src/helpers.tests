@@ -36,6 +36,9 @@ pub fn cell(column: Int, row: Int) -> Cell { row * columns + column }
 
 pub fn enter_forest() -> BrowserTab {
   tab = open_tab("/?forest={seed}")
+
+  // One frame to a tick plays a walk at its usual pace, with less work.
+  tab.set_frame_rate(20)
   tab.click("Enter the forest")
   tab
 }
@@ -86,4 +89,14 @@ pub fn play_figure(tab: BrowserTab, number: Size, finds: Bool) {
   } else {
     tab.click("I saw nothing")
   }
+}
+
+// Plays from the first figure to the results. In `plan`, "+" is a find and "-" is a miss.
+pub fn play_outing(tab: BrowserTab, plan: Str) {
+  for number in 0..plan.size {
+    if number > 0 { go_on(tab) }
+    play_figure(tab, number, plan[number] == '+')
+  }
+
+  go_on(tab, label: if tab.is_visible("Finish here") { "Finish here" } else { "See your results" })
 }

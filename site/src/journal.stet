@@ -2,6 +2,7 @@
 import ./outing { Level }
 import ./outline { Outline }
 import ./painting { Painting }
+import ./parts { Part }
 import ./score { Score, Sighting, sightings }
 import ./walk { Walk }
 
@@ -24,4 +25,38 @@ pub fn Entry.new(walk: Walk, level: Level, painting: Painting) -> Entry {
     score: Score.of(painting, outline),
     sightings: sightings(painting, outline),
   }
+}
+
+pub fn Entry.unseen_parts(self) -> List<Part> { @sightings.filter(it => not it.is_seen).map(it => it.part) }
+
+// How many figures had a part, and on how many of them it went unseen.
+pub data Tally { key part: Part, shown: Int, unseen: Int } where 0 <= unseen <= shown and shown > 0
+
+pub fn Tally.unseen_percent(self) -> Int { 100 * @unseen / @shown }
+
+// Tallies each part that any figure had, starting with the one that was most often unseen.
+pub fn tallies(sightings: [Sighting]) -> List<Tally> {
+  claim every tally in result {
+    tally.shown == sightings.count(it => it.part == tally.part)
+      and tally.unseen == sightings.count(it => it.part == tally.part and not it.is_seen)
+  }
+
+  var found = List<Tally>()
+  for part in Part.all {
+    shown = sightings.count(it => it.part == part)
+    unseen = sightings.count(it => it.part == part and not it.is_seen)
+    if shown > 0 { found.push(Tally { part, shown, unseen }) }
+  }
+
+  found.sorted_by(tally => (-tally.unseen_percent(), -tally.unseen))
+}
+
+test "parts are ranked by the share of their showings that went unseen" {
+  unseen = [Part.legs, Part.legs, Part.tail].map(part => Sighting { part, is_seen: false })
+  seen = [Part.head, Part.legs].map(part => Sighting { part, is_seen: true })
+  expect tallies(seen + unseen) == [
+    Tally { part: :tail, shown: 1, unseen: 1 },
+    Tally { part: :legs, shown: 3, unseen: 2 },
+    Tally { part: :head, shown: 1, unseen: 0 },
+  ]
 }

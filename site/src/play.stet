@@ -51,7 +51,7 @@ view Prompt() {
   <Toolbox/>
   <div class="actions">
     <small class="keys">
-      "Or move with the arrow keys, and hold " <kbd>"Space"</kbd> " to paint."
+      "No mouse? Hold " <kbd>"Space"</kbd> " and use the arrows."
     </small>
     <button
       class.primary={not easel.painting.is_blank()}

@@ -18,8 +18,13 @@ pub view Verdict(entry: Entry) {
   <Match score={entry.score}/>
   <Parts sightings={entry.sightings}/>
   <div class="actions">
-    <button class="primary" autofocus on.click={game.go_on()}>"Next figure"</button>
-    <button on.click={game.replay()}><Icon name={icons.rotate_ccw}/>"Watch it again"</button>
+    <div class="side-by-side">
+      <button on.click={game.replay()}><Icon name={icons.rotate_ccw}/>"Watch it again"</button>
+      if not game.outing.is_over() { <button on.click={game.finish()}>"Finish here"</button> }
+    </div>
+    <button class="primary" autofocus on.click={game.go_on()}>
+      if game.outing.is_over() { "See your results" } else { "Next figure" }
+    </button>
   </div>
 }
 

@@ -72,7 +72,7 @@ pub view Welcome() {
           }
         </button>
       </div>
-      <small>"Deeper levels fill the picture with a fine flicker."</small>
+      <small>"Two finds in a row clear a level, and three misses end the outing. Deeper levels fill the picture with a fine flicker."</small>
     </section>
   </main>
 }

@@ -1,0 +1,64 @@
+import test_tabs { css, wait }
+import ./grid { column_of, row_of }
+import ./helpers {
+  cells_of, enter_forest, figure, go_on, paint_parts, play_figure, play_outing, wait_for_stop,
+}
+
+with test_tabs
+
+test "the results give the least shared motion, the unseen parts and each figure" {
+  set_time_limit(3m)
+  tab = enter_forest()
+
+  // Only heads and bodies are painted. The figures are a stag, a fox, the warden, a heron, a hare,
+  // a moose, and then a stag, a fox and a heron again.
+  play_outing(tab, "+++-++-+-")
+  expect tab.texts(css(".threshold strong")) == ["70%"]
+  expect tab.is_visible(
+    "You found two figures in a row with 70% of their flecks moving together. At 50%, you found 1 of 3."
+  )
+
+  expect tab.texts(css(".tallies dt"))
+    == ["Legs", "Tail", "Antlers", "Arms", "Neck", "Head", "Body", "Ears"]
+  expect tab.texts(css(".tallies dd"))
+    == ["9 of 9", "7 of 7", "4 of 4", "1 of 1", "3 of 7", "3 of 9", "3 of 9", "1 of 3"]
+
+  expect tab.texts(css(".notes h3"))[..4]
+    == ["Stag, found", "Fox, found", "Moss warden, found", "Heron, got away"]
+  expect tab.texts(css(".notes li:nth-child(7) small"))
+    == ["0% match, at 50% motion", "Unseen: antlers, head, neck, body, tail, legs"]
+  expect tab.texts(css(".notes li:nth-child(3) .unseen")) == ["Unseen: antlers, arms, legs"]
+
+  // The fourth picture shows the fourth figure, unpainted.
+  picture = css(".notes li:nth-child(4) canvas")
+  (body, scale) = (cells_of(figure(3), :body), tab.bounding_box(picture).width / 192.0)
+  middle = body[body.size / 2 - 8]
+  expect tab.color_at(picture, F64(column_of(middle)) * scale, F64(row_of(middle)) * scale).b > 240
+}
+
+test "a single find measures nothing, and going in again starts afresh" {
+  set_time_limit(2m)
+  tab = enter_forest()
+  play_outing(tab, "+---")
+  expect tab.texts(css(".threshold strong")) == ["Not measured yet"]
+
+  tab.click("Go in again")
+  expect tab.count(css(".lanterns .burning")) == 3 and tab.count(css(".ladder .filled")) == 0
+  play_outing(tab, "-")
+  expect tab.texts(css(".notes h3")) == ["Stag, got away"]
+}
+
+test "finishing early doesn't pass off an untried level as too hard" {
+  tab = enter_forest()
+  play_outing(tab, "++")
+  expect tab.texts(css(".threshold strong")) == ["100%"]
+  expect tab.has_text(css(".threshold"), "You haven't tried 70%, so you may need less.")
+}
+
+test "clearing every level ends the outing" {
+  set_time_limit(5m)
+  tab = enter_forest()
+  play_outing(tab, "+".repeat(16))
+  expect tab.texts(css(".threshold strong")) == ["8%"]
+  expect tab.has_text(css(".threshold"), "The forest has nothing fainter.")
+}
