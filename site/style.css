@@ -219,6 +219,14 @@ button.primary:not(:disabled):hover { background: #cdee7c }
 .tallies .gauge { grid-column: auto }
 .tallies .gauge span { background: var(--missed) }
 
+.chart svg { width: 100%; max-height: 18rem }
+.chart text { fill: var(--faint); font-size: 11px; text-anchor: end; dominant-baseline: middle }
+.chart line { stroke: var(--line) }
+.chart polyline { fill: none; stroke: var(--faint); stroke-width: 1.5 }
+.chart circle { fill: var(--night); stroke: var(--missed); stroke-width: 2 }
+.chart circle.found { fill: var(--inside); stroke: var(--inside) }
+.results .box > small:last-child { margin-top: auto }
+
 .results .notes { grid-column: 1 / -1; margin-top: 0.75rem }
 .notes header { display: flex; flex-wrap: wrap; align-items: baseline; justify-content: space-between; gap: 0.25rem 1rem }
 .notes .key { display: flex; flex-wrap: wrap; gap: 0.25rem 1rem; color: var(--faint); font-size: 0.85rem }

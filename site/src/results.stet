@@ -1,4 +1,5 @@
 // The last screen, which says what the outing showed about the player's eyes.
+import ./chart { Chart }
 import ./game
 import ./journal { Entry, tallies }
 import ./marks { Marks, Overlay }
@@ -9,6 +10,7 @@ pub view Results() {
   <main class="results">
     <Threshold outing={game.outing}/>
     <UnseenParts entries={game.entries}/>
+    <Chart attempts={game.outing.attempts}/>
     <FieldNotes entries={game.entries}/>
   </main>
 }

@@ -29,6 +29,12 @@ test "the results give the least shared motion, the unseen parts and each figure
     == ["0% match, at 50% motion", "Unseen: antlers, head, neck, body, tail, legs"]
   expect tab.texts(css(".notes li:nth-child(3) .unseen")) == ["Unseen: antlers, arms, legs"]
 
+  for i, share in [100, 100, 70, 70, 70, 70, 50, 50, 50] {
+    dot = css(".chart circle:nth-of-type({i + 1})")
+    expect tab.attribute(dot, "cy") == tab.attribute(css(".chart text", text: "{share}%"), "y")
+    expect (tab.attribute(dot, "class") == "found") == (i is not 3 | 6 | 8)
+  }
+
   // The fourth picture shows the fourth figure, unpainted.
   picture = css(".notes li:nth-child(4) canvas")
   (body, scale) = (cells_of(figure(3), :body), tab.bounding_box(picture).width / 192.0)
