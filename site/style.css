@@ -127,6 +127,7 @@ button.primary:not(:disabled):hover { background: #cdee7c }
 .headline { font-size: 2.1rem; text-wrap: balance; line-height: 1.12 }
 .lead { color: var(--faint); font-size: 1.02rem; line-height: 1.5 }
 .actions { display: grid; gap: 0.5rem; margin-top: auto }
+.best { color: var(--inside) }
 .side-by-side { display: flex; gap: 0.5rem }
 .side-by-side > * { flex: 1 1 auto }
 

@@ -11,6 +11,12 @@ view Page() {
       <h1>"Only When They " <em>"Move"</em></h1>
       if game.phase is not :welcome | :results { <Progress outing={game.outing}/> }
     </header>
-    if game.phase == :welcome { <Welcome/> } else if game.phase == :results { <Results/> } else { <Play/> }
+    if game.phase == :welcome {
+      <Welcome/>
+    } else if game.phase == :results {
+      <Results/>
+    } else {
+      <Play/>
+    }
   </div>
 }

@@ -8,7 +8,9 @@ const row_height = 28
 fn y_of(level: Level) -> Int { row_height / 2 + level * row_height }
 
 // A short outing is spaced as if it had eight figures, so that its marks stay together.
-fn x_of(number: Int, count: Int) -> Int { left + (2 * number + 1) * (width - left) / (2 * max(count, 8)) }
+fn x_of(number: Int, count: Int) -> Int {
+  left + (2 * number + 1) * (width - left) / (2 * max(count, 8))
+}
 
 fn line_through(attempts: [Attempt]) -> Text {
   List.filled_by(attempts.size, i => "{x_of(i, attempts.size)},{y_of(attempts[i].level)}").join(" ")
@@ -28,9 +30,16 @@ pub view Chart(attempts: [Attempt]) {
       }
       <polyline points={line_through(attempts)}/>
       for i, attempt in attempts key i {
-        <circle class.found={attempt.is_found} cx={x_of(i, attempts.size)} cy={y_of(attempt.level)} r="5"/>
+        <circle
+          class.found={attempt.is_found}
+          cx={x_of(i, attempts.size)}
+          cy={y_of(attempt.level)}
+          r="5"
+        />
       }
     </svg>
-    <small>"Each dot is a figure, at its share of flecks moving together. A hollow one got away."</small>
+    <small>
+      "Each dot is a figure, at its share of flecks moving together. A hollow one got away."
+    </small>
   </section>
 }

@@ -1,5 +1,6 @@
 // The course of an outing: watch a figure, paint it, see the verdict, and go on to the next.
 import router
+import ./best
 import ./easel
 import ./forest
 import ./journal { Entry }
@@ -49,6 +50,7 @@ pub action reveal_figure() {
   entry = Entry(forest.walk, @outing.level(), easel.painting)
   @outing.record(entry.score.is_found())
   @entries.push(entry)
+  if @outing.least_share() is some(share) { best.note(share) }
   @phase = :revealed
   await sleep(500ms)
 }

@@ -27,7 +27,9 @@ pub fn Entry.new(walk: Walk, level: Level, painting: Painting) -> Entry {
   }
 }
 
-pub fn Entry.unseen_parts(self) -> List<Part> { @sightings.filter(it => not it.is_seen).map(it => it.part) }
+pub fn Entry.unseen_parts(self) -> List<Part> {
+  @sightings.filter(it => not it.is_seen).map(it => it.part)
+}
 
 // How many figures had a part, and on how many of them it went unseen.
 pub data Tally { key part: Part, shown: Int, unseen: Int } where 0 <= unseen <= shown and shown > 0

@@ -1,6 +1,8 @@
 // The last screen, which says what the outing showed about the player's eyes.
+import ./best
 import ./chart { Chart }
 import ./game
+import ./invite { Invite }
 import ./journal { Entry, tallies }
 import ./marks { Marks, Overlay }
 import ./outing { Outing, level_count, share_at }
@@ -29,11 +31,15 @@ view Threshold(outing: Outing) {
         "That takes two finds in a row. Try painting the body first, before its place fades from memory."
       </p>
     }
+    if best.least_share is some(share) {
+      <small class="best">"Your best so far is {share}%."</small>
+    }
     <div class="actions">
       // The second half of a double click that opened the results mustn't close them.
       <button class="primary" on.click={if event.click_count < 2 { game.begin() }}>
         "Go in again"
       </button>
+      <Invite seed={game.seed}/>
     </div>
   </section>
 }

@@ -1,4 +1,4 @@
-import test_tabs { css, wait }
+import test_tabs { becomes_true, css }
 import ./grid { column_of, row_of }
 import ./helpers {
   cells_of, enter_forest, figure, go_on, paint_parts, play_figure, play_outing, wait_for_stop,
@@ -59,6 +59,20 @@ test "finishing early doesn't pass off an untried level as too hard" {
   play_outing(tab, "++")
   expect tab.texts(css(".threshold strong")) == ["100%"]
   expect tab.has_text(css(".threshold"), "You haven't tried 70%, so you may need less.")
+}
+
+test "the link leads to the same figures, and going in again leads to others" {
+  tab = enter_forest()
+  play_outing(tab, "-")
+  tab.click("Copy a link to these figures")
+  expect becomes_true(1s, () => tab.is_visible("Link copied"))
+  expect tab.copied() is some(link) and link.starts_with("http") and link.ends_with("/?forest=7")
+
+  tab.click("Go in again")
+  play_outing(tab, "-")
+  tab.click("Copy a link to these figures")
+  expect becomes_true(1s, () => tab.is_visible("Link copied"))
+  expect tab.copied() is some(next) and not next.ends_with("/?forest=7")
 }
 
 test "clearing every level ends the outing" {

@@ -1,5 +1,6 @@
 // The first screen, where creatures parade past to show how the forest works.
 import icons { Icon }
+import ./best
 import ./clearing { Clearing }
 import ./forest
 import ./game
@@ -63,6 +64,9 @@ pub view Welcome() {
         <li><b>"Go deeper,"</b>" where fewer flecks move together."</li>
       </ol>
       <div class="actions">
+        if best.least_share is some(share) {
+          <small class="best">"Your best so far is {share}% shared motion."</small>
+        }
         <button class="primary" on.click={game.begin()}>"Enter the forest"</button>
         <button on.click={@is_frozen = not @is_frozen}>
           if @is_frozen {
@@ -72,7 +76,9 @@ pub view Welcome() {
           }
         </button>
       </div>
-      <small>"Two finds in a row clear a level, and three misses end the outing. Deeper levels fill the picture with a fine flicker."</small>
+      <small>
+        "Two finds in a row clear a level, and three misses end the outing. Deeper levels fill the picture with a fine flicker."
+      </small>
     </section>
   </main>
 }
