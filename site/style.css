@@ -95,12 +95,14 @@ button.primary:not(:disabled):hover { background: #cdee7c }
 /* The clearing */
 
 .clearing {
-  position: relative;
+  position: sticky;
+  top: 0.5rem;
+  z-index: 1;
   align-self: start;
   aspect-ratio: 3 / 2;
   border-radius: 14px;
   background: #26472a;
-  box-shadow: 0 0 0 1px var(--line), 0 24px 60px -20px #000;
+  box-shadow: 0 0 0 1px var(--line);
   user-select: none;
 }
 
@@ -238,10 +240,28 @@ button.primary:not(:disabled):hover { background: #cdee7c }
 .notes h3 { font-size: 1.1rem }
 .notes .unseen { color: var(--missed) }
 
+/* In a short window, the panel's main button stays in reach while the rest of it scrolls. */
+@media (max-height: 760px) and (max-aspect-ratio: 1), (max-height: 600px) {
+  .panel .actions { display: contents }
+  .panel .primary { position: sticky; bottom: 0.5rem; box-shadow: 0 0 0.5rem 0.5rem var(--night) }
+}
+
+/* A phone on its side has room only for what's needed. */
+@media (max-height: 480px) {
+  :root { --bar-height: 3rem; --font-size: 14px }
+  .panel { gap: 0.6rem }
+  .panel hgroup.prompt { min-height: 0 }
+  .panel .eyebrow, .prompt .lead, .panel > .lead { display: none }
+  .headline { font-size: 1.5rem }
+}
+
 /* On a phone or an upright tablet, the panel goes below the clearing. */
 @media (max-aspect-ratio: 1), (max-width: 560px) {
   .app { width: auto; padding: 0 var(--gutter) var(--gutter) }
-  .scene { grid-template-columns: minmax(0, 1fr) }
+  .panel { gap: 0.75rem }
+  .panel hgroup.prompt { min-height: 7.5rem }
+  .scene { display: flex; flex-direction: column }
+  .clearing { align-self: stretch }
   .headline { font-size: 1.7rem }
   .bar { flex-wrap: wrap; gap: 0.4rem 1rem; height: auto; padding-block: 0.75rem }
   .progress { flex: 1 0 18rem; gap: 0.75rem }

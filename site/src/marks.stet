@@ -8,7 +8,7 @@ pub type Marks = blank | spotlight(Outline) | paint(Painting) | verdict(Painting
 
 const dusk = "rgb(4 10 7 / 0.62)"
 const moonlight = "#f6f8e4"
-const wet_paint = "rgb(255 207 92 / 0.6)"
+const wet_paint = "rgb(255 207 92 / 0.78)"
 
 // These three match the key beside the score, in style.css.
 const inside_color = "rgb(255 207 92 / 0.85)"
