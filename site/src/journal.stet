@@ -43,8 +43,14 @@ pub fn tallies(sightings: [Sighting]) -> List<Tally> {
       and tally.unseen == sightings.count(it => it.part == tally.part and not it.is_seen)
   }
 
+  claim every sighting in sightings { result.any(tally => tally.part == sighting.part) }
+
   var found = List<Tally>()
-  for part in Part.all {
+  for done, part in Part.all {
+    invariant every sighting in sightings {
+      if Int(sighting.part) < done { found.any(tally => tally.part == sighting.part) }
+    }
+
     shown = sightings.count(it => it.part == part)
     unseen = sightings.count(it => it.part == part and not it.is_seen)
     if shown > 0 { found.push(Tally { part, shown, unseen }) }

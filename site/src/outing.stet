@@ -40,6 +40,9 @@ pub type Outing { pub readonly attempts: List<Attempt>, pub readonly levels_clea
   // No level is left behind until two figures in a row have been found there.
   claim every level in 0..@levels_cleared { was_cleared(@attempts, level) }
 
+  // Nor is the player ever held at a level after finding two in a row there.
+  claim every level in @levels_cleared..level_count { not was_cleared(@attempts, level) }
+
   // No figure was harder than the player had earned.
   claim every attempt in @attempts { attempt.level <= @levels_cleared }
 
@@ -76,6 +79,10 @@ pub fn Outing.least_share(self) -> Share? {
   claim (result is none) == (@levels_cleared == 0)
   claim if result is some(share) {
     any level in 0..level_count { share == share_at(level) and was_cleared(@attempts, level) }
+  }
+
+  claim every level in 0..level_count {
+    if was_cleared(@attempts, level) { result is some(least) and least <= share_at(level) }
   }
 
   if @levels_cleared == 0 { none } else { share_at(@levels_cleared - 1) }
