@@ -100,3 +100,14 @@ pub fn play_outing(tab: BrowserTab, plan: Str) {
 
   go_on(tab, label: if tab.is_visible("Finish here") { "Finish here" } else { "See your results" })
 }
+
+pub fn count_changes(before: [TestColor], after: [TestColor]) -> Int {
+  List.filled_by(before.size, i => before[i] != after[i]).count(differs => differs)
+}
+
+// How full the bar inside this element is drawn.
+pub fn gauge_percent(tab: BrowserTab, selector: Str) -> Int {
+  full = tab.bounding_box(css("{selector} .gauge")).width
+  (100.0 * tab.bounding_box(css("{selector} .gauge span")).width / full).round()
+    .to_int_clamped(0, 100)
+}

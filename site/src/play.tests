@@ -1,7 +1,7 @@
 import test_tabs { css, wait }
 import ./helpers {
-  cell, cells_of, drag_through, enter_forest, figure, go_on, is_painted, mark_at, moss_at,
-  paint_parts, play_figure, point_at_cell, wait_for_stop,
+  cell, cells_of, count_changes, drag_through, enter_forest, figure, gauge_percent, go_on,
+  is_painted, mark_at, moss_at, paint_parts, play_figure, point_at_cell, wait_for_stop,
 }
 import ./outline { area }
 
@@ -23,6 +23,18 @@ test "nothing marks the figure while it walks or after it stops, and then no fle
   expect sample.all(it => not is_painted(tab, it)) and not is_painted(tab, 0)
 }
 
+test "the flecks that move reach the outline that's scored, and go no further" {
+  tab = enter_forest()
+
+  // This stag walks to the left, so its nose is the leftmost cell of its head.
+  head = cells_of(figure(0), :head).sorted_by(it => it % 192)
+  (nose, ahead) = (head[..12], head[..12].map(it => cell(it % 192 - 22, it / 192)))
+  (nose_before, ahead_before) = (moss_at(tab, nose), moss_at(tab, ahead))
+  wait_for_stop(tab)
+  expect count_changes(nose_before, moss_at(tab, nose)) >= 6
+  expect moss_at(tab, ahead) == ahead_before
+}
+
 test "the verdict counts and colors the cells inside, outside and unpainted" {
   tab = enter_forest()
   wait_for_stop(tab)
@@ -40,6 +52,7 @@ test "the verdict counts and colors the cells inside, outside and unpainted" {
   expect counts[0] + counts[2] == area(figure(0).cells)
   expect tab.texts(css(".match strong")) == ["{100 * counts[0] / counts.sum()}%"]
   expect tab.is_visible("The stag got away.")
+  expect gauge_percent(tab, ".match") == 100 * counts[0] / counts.sum()
 
   (gold, rose, blue) = (mark_at(tab, middle), mark_at(tab, cell(10, 20)), mark_at(tab, middle + 10))
   expect gold.r > 240 and gold.g > 190 and gold.b < 110

@@ -1,7 +1,8 @@
-import test_tabs { becomes_true, css }
+import test_tabs { BrowserTab, becomes_true, css, wait }
 import ./grid { column_of, row_of }
 import ./helpers {
-  cells_of, enter_forest, figure, go_on, paint_parts, play_figure, play_outing, wait_for_stop,
+  cell, cells_of, count_changes, enter_forest, figure, gauge_percent, go_on, moss_at, play_figure,
+  play_outing,
 }
 
 with test_tabs
@@ -22,6 +23,8 @@ test "the results give the least shared motion, the unseen parts and each figure
     == ["Legs", "Tail", "Antlers", "Arms", "Neck", "Head", "Body", "Ears"]
   expect tab.texts(css(".tallies dd"))
     == ["9 of 9", "7 of 7", "4 of 4", "1 of 1", "3 of 7", "3 of 9", "3 of 9", "1 of 3"]
+
+  expect gauge_percent(tab, ".tallies div:nth-child(5)") == 42
 
   expect tab.texts(css(".notes h3"))[..4]
     == ["Stag, found", "Fox, found", "Moss warden, found", "Heron, got away"]
@@ -75,10 +78,27 @@ test "the link leads to the same figures, and going in again leads to others" {
   expect tab.copied() is some(next) and not next.ends_with("/?forest=7")
 }
 
-test "clearing every level ends the outing" {
+// How many of 100 points along the top of the clearing change in one tick of the next walk.
+fn flicker(tab: BrowserTab) -> Int {
+  top = List.filled_by(100, i => cell(40 + i, 0))
+  wait(2s)
+  before = moss_at(tab, top)
+  wait(50ms)
+  count_changes(before, moss_at(tab, top))
+}
+
+test "fewer flecks keep step at the deeper levels, and clearing the last one ends the outing" {
   set_time_limit(5m)
   tab = enter_forest()
-  play_outing(tab, "+".repeat(16))
+  for number in 0..16 {
+    // At 70% the other 30% are scattered, and at 8% it's 92%. Some land on a fleck of their own
+    // shade.
+    if number == 2 { expect 15 <= flicker(tab) <= 55 }
+    if number == 15 { expect flicker(tab) >= 70 }
+    play_figure(tab, number, true)
+    go_on(tab, label: if number == 15 { "See your results" } else { "Next figure" })
+  }
+
   expect tab.texts(css(".threshold strong")) == ["8%"]
   expect tab.has_text(css(".threshold"), "The forest has nothing fainter.")
 }

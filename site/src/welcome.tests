@@ -1,6 +1,6 @@
 import test_tabs { becomes_true, css, open_tab, wait }
 import ./grid { Cell, columns }
-import ./helpers { mark_at, moss_at }
+import ./helpers { count_changes, mark_at, moss_at }
 
 with test_tabs
 
@@ -16,9 +16,7 @@ test "the first screen is a still green carpet, until part of it shuffles" {
   expect moss_at(tab, lattice) == at_first
 
   wait(2s)
-  later = moss_at(tab, lattice)
-  changed = List.filled_by(96, i => later[i] != at_first[i]).count(differs => differs)
-  expect 0 < changed < 40
+  expect 0 < count_changes(at_first, moss_at(tab, lattice)) < 40
 }
 
 test "freezing stops every fleck, and shows the figure only after it has vanished" {
