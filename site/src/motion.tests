@@ -16,8 +16,8 @@ fn percent_of(group: [Int], test: fn(Int) -> Bool) -> F64 {
 }
 
 // Measures, over 20 ticks, how many of the figure's flecks step with it and how many others stay.
-fn measured_shares(share: Share) -> (F64, F64) {
-  walk = walk_of(:stag)
+fn measured_shares(creature: Creature, share: Share) -> (F64, F64) {
+  walk = walk_of(creature)
   var rng = random.new(5), stepped = 0.0, stayed = 0.0
   for tick in 0..20 {
     flesh = walk.flesh_at(tick)
@@ -35,7 +35,7 @@ fn measured_shares(share: Share) -> (F64, F64) {
 
 test "the share that a level names is the share of flecks that move together" {
   share = share_at(each(0..level_count))
-  (stepped, stayed) = measured_shares(share)
+  (stepped, stayed) = measured_shares(each(Creature.all), share)
 
   // A few flecks lose their cell to another, where a limb bends or the figure pushes forward.
   expect 0.95 * F64(share) <= stepped <= F64(share) + 0.5
@@ -43,7 +43,7 @@ test "the share that a level names is the share of flecks that move together" {
 }
 
 test "with no shared motion, nothing follows the figure" {
-  (stepped, stayed) = measured_shares(0)
+  (stepped, stayed) = measured_shares(:stag, 0)
   expect stepped < 0.1 and stayed < 0.1
 }
 

@@ -39,6 +39,8 @@ pub fn Score.of(painting: Painting, outline: Outline) -> Score {
 
 // The cells that the paint and the figure share, out of all that either covers. It's rounded down.
 pub fn Score.percent(self) -> Int {
+  spec whole = @inside + @outside + @missed
+  claim if whole > 0 { result * whole <= 100 * @inside < (result + 1) * whole }
   claim 0 <= result <= 100
   claim (result == 100) == (@inside > 0 and @outside == 0 and @missed == 0)
 

@@ -35,6 +35,19 @@ test "at its smallest and its largest, a creature has an outline whose parts are
   }
 }
 
+test "the largest figures have an outline at every tick of their walks" {
+  walk = Walk {
+    creature: each(Creature.all),
+    scale: 1.0,
+    heading: 1,
+    ticks: 66,
+    stop: 130,
+    ground: 124,
+  }
+
+  expect every tick in 0..=walk.ticks { area(walk.outline_at(tick).cells) < 2900 }
+}
+
 test "the body moves one cell forward at every tick" {
   walk = Walk { ..walk_of(each(Creature.all), 1), heading: each(1, -1), stop: 96 }
   for tick in 20..walk.ticks {
