@@ -2,8 +2,11 @@ import ./game
 import ./play { Play }
 import ./progress { Progress }
 import ./results { Results }
+import ./seeds { RandomSeeds, Seeds }
 import ./toolbox
 import ./welcome { Welcome }
+
+with Seeds = RandomSeeds {}
 
 view Page() {
   <div class="app dark" class.reading={game.phase == :results} on.keydown={toolbox.hear(event)}>

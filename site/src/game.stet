@@ -5,6 +5,7 @@ import ./easel
 import ./forest
 import ./journal { Entry }
 import ./outing { Outing, share_at }
+import ./seeds { Seeds }
 import ./trail
 
 pub type Phase = welcome | watching | painting | revealed | results
@@ -14,11 +15,11 @@ pub var outing = Outing()
 pub var entries = List<Entry>()
 
 // Picks the figures. A link can name one, so that two people meet the same figures.
-pub var seed = router.query("forest")?.to_int() else forest.fresh_seed()
+pub var seed = router.query("forest")?.to_int() else Seeds.fresh()
 
 pub fn begin() {
   // The player has seen where this forest's figures stop, so a second outing gets new ones.
-  if @phase == :results { @seed = forest.fresh_seed() }
+  if @phase == :results { @seed = Seeds.fresh() }
   @outing = Outing()
   @entries = []
   next_figure()

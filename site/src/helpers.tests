@@ -4,6 +4,7 @@ import ./grid { Cell, column_of, columns, row_of }
 import ./outline { Outline }
 import ./parts { Part }
 import ./trail
+import ./walk { Walk }
 
 const seed = 7
 
@@ -25,8 +26,10 @@ pub fn moss_at(tab: BrowserTab, cells: [Cell]) -> List<TestColor> {
   })
 }
 
-// The final outline of a figure in the forest that `enter_forest` opens. They're numbered from 0.
-pub fn figure(number: Size) -> Outline { trail.walk_for(seed, number).final_outline() }
+// A figure in the forest that `enter_forest` opens. They're numbered from 0.
+pub fn walk_of_figure(number: Size) -> Walk { trail.walk_for(seed, number) }
+
+pub fn figure(number: Size) -> Outline { walk_of_figure(number).final_outline() }
 
 pub fn cells_of(outline: Outline, part: Part) -> List<Cell> {
   List.filled_by(outline.cells.size, cell => Cell(cell)).filter(cell => outline.cells[cell] == part)

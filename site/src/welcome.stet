@@ -5,10 +5,11 @@ import ./clearing { Clearing }
 import ./forest
 import ./game
 import ./marks { Marks }
+import ./seeds { Seeds }
 import ./trail
 
 pub view Welcome() {
-  var seed = forest.fresh_seed()
+  var seed = Seeds.fresh()
   var figures_shown = 0
   var is_frozen = Window.matches_media("(prefers-reduced-motion: reduce)")
   var is_lit = false
