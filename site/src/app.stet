@@ -1,10 +1,18 @@
 import ./game
+import ./journal { Entry }
+import ./motion { shuffle_for }
 import ./play { Play }
 import ./progress { Progress }
 import ./results { Results }
 import ./seeds { RandomSeeds, Seeds }
 import ./toolbox
+import ./walk { Walk }
 import ./welcome { Welcome }
+
+// Nothing knows a figure's shape, and so nothing can draw it, except to move its flecks, to score
+// it, to replay it once it's scored, and to show how the game works on the first screen.
+claim never uses Walk.flesh_at except [shuffle_for, Entry.new, Entry.outline_at, Welcome]
+claim never uses Entry.new except [game.reveal_figure]
 
 with Seeds = RandomSeeds {}
 

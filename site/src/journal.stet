@@ -27,6 +27,9 @@ pub fn Entry.new(walk: Walk, level: Level, painting: Painting) -> Entry {
   }
 }
 
+// Where the figure was at this tick, for a replay.
+pub fn Entry.outline_at(self, tick: Int) -> Outline { @walk.outline_at(tick) }
+
 pub fn Entry.unseen_parts(self) -> List<Part> {
   @sightings.filter(it => not it.is_seen).map(it => it.part)
 }

@@ -12,7 +12,7 @@ import ./verdict { Verdict }
 pub view Play() {
   live revealed = if game.phase == :revealed { game.entries.last() } else { none }
   live marks = match @revealed {
-    some(_) if game.replay.running => Marks.spotlight(forest.walk.outline_at(forest.tick))
+    some(entry) if game.replay.running => Marks.spotlight(entry.outline_at(forest.tick))
     some(entry) => Marks.verdict(entry.painting, entry.outline)
     none => Marks.paint(easel.painting)
   }
