@@ -31,13 +31,21 @@ pub fn Entry.new(walk: Walk, level: Level, painting: Painting) -> Entry {
 pub fn Entry.outline_at(self, tick: Int) -> Outline { @walk.outline_at(tick) }
 
 pub fn Entry.unseen_parts(self) -> List<Part> {
+  claim every part: Part {
+    result.has(part) == @sightings.has(Sighting { part, is_seen: false })
+  }
+
   @sightings.filter(it => not it.is_seen).map(it => it.part)
 }
 
 // How many figures had a part, and on how many of them it went unseen.
-pub data Tally { key part: Part, shown: Int, unseen: Int } where 0 <= unseen <= shown and shown > 0
+pub data Tally { key part: Part, shown: Size, unseen: Size } where unseen <= shown and shown > 0
 
-pub fn Tally.unseen_percent(self) -> Int { 100 * @unseen / @shown }
+pub fn Tally.unseen_percent(self) -> Int {
+  claim result * @shown <= 100 * @unseen < (result + 1) * @shown
+
+  100 * @unseen / @shown
+}
 
 // Tallies each part that any figure had, starting with the one that was most often unseen.
 pub fn tallies(sightings: [Sighting]) -> List<Tally> {
@@ -47,11 +55,17 @@ pub fn tallies(sightings: [Sighting]) -> List<Tally> {
   }
 
   claim every sighting in sightings { result.any(tally => tally.part == sighting.part) }
+  claim every part: Part { result.count(tally => tally.part == part) <= 1 }
+  claim every i in 1..result.size { result[i - 1].unseen_percent() >= result[i].unseen_percent() }
 
   var found = List<Tally>()
   for done, part in Part.all {
     invariant every sighting in sightings {
       if Int(sighting.part) < done { found.any(tally => tally.part == sighting.part) }
+    }
+
+    invariant every other: Part {
+      found.count(tally => tally.part == other) <= Int(Int(other) < done)
     }
 
     shown = sightings.count(it => it.part == part)

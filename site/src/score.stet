@@ -59,9 +59,28 @@ fn Score.is_aimed(self) -> Bool { 100 * @inside >= passing_percent * (@inside + 
 
 pub data Sighting { part: Part, is_seen: Bool }
 
+spec fn size_of(part: Part, outline: Outline) -> Int { cells_where(i => outline.cells[i] == part) }
+
+spec fn paint_on(part: Part, painting: Painting, outline: Outline) -> Int {
+  cells_where(i => painting.cells[i] and outline.cells[i] == part)
+}
+
+// Two fifths of the part are painted, and three tenths of all the paint is on the figure.
+spec fn counts_as_seen(part: Part, painting: Painting, outline: Outline) -> Bool {
+  inside = cells_where(i => painting.cells[i] and outline.cells[i] is not none)
+  5 * paint_on(part, painting, outline) >= 2 * size_of(part, outline)
+    and 10 * inside >= 3 * painting.cells.count(is_painted => is_painted)
+}
+
 // Judges each part that the figure has. A part is seen if enough of it is painted, by paint that
 // was aimed, so covering the whole clearing sees nothing.
 pub fn sightings(painting: Painting, outline: Outline) -> List<Sighting> {
+  // Each part that the figure has is judged once, from the top down, and no other part is.
+  claim result.map(it => it.part) == Part.all.filter(part => outline.cells.has(part))
+  claim every sighting in result {
+    sighting.is_seen == counts_as_seen(sighting.part, painting, outline)
+  }
+
   claim if result.any(sighting => sighting.is_seen) { Score.of(painting, outline).is_aimed() }
 
   is_aimed = Score.of(painting, outline).is_aimed()
@@ -71,6 +90,8 @@ pub fn sightings(painting: Painting, outline: Outline) -> List<Sighting> {
 }
 
 fn is_covered(part: Part, painting: Painting, outline: Outline) -> Bool {
+  claim result == (5 * paint_on(part, painting, outline) >= 2 * size_of(part, outline))
+
   var size = 0, painted = 0
   for cell in 0..cell_count {
     if outline.cells[cell] != part { continue }
@@ -91,6 +112,28 @@ pub proof fn blanket_never_wins(painting: Painting, outline: Outline) {
 pub proof fn exact_painting_is_perfect(painting: Painting, outline: Outline) {
   require every i in 0..cell_count { painting.cells[i] == (outline.cells[i] is not none) }
   claim Score.of(painting, outline).percent() == 100
+  claim sightings(painting, outline).all(sighting => sighting.is_seen)
+}
+
+// The results never credit a part that the paint didn't touch.
+pub proof fn untouched_part_is_unseen(painting: Painting, outline: Outline, part: Part) {
+  require every i in 0..cell_count { not (painting.cells[i] and outline.cells[i] == part) }
+  claim not sightings(painting, outline).has(Sighting { part, is_seen: true })
+}
+
+// Nor do they call a part unseen that was painted all over, on a figure that was found.
+pub proof fn painted_part_is_seen(painting: Painting, outline: Outline, part: Part) {
+  require outline.cells.has(part) and Score.of(painting, outline).is_found()
+  require every i in 0..cell_count {
+    if outline.cells[i] == part { painting.cells[i] }
+  }
+
+  claim sightings(painting, outline).has(Sighting { part, is_seen: true })
+
+  prove paint_on(part, painting, outline) == size_of(part, outline)
+  prove counts_as_seen(part, painting, outline)
+  prove Part.all.filter(it => outline.cells.has(it)).has(part)
+  prove sightings(painting, outline).map(it => it.part).has(part)
 }
 
 pub proof fn stray_paint_never_helps(tidy: Score, messy: Score) {
