@@ -17,6 +17,11 @@ pub var entries = List<Entry>()
 // Picks the figures. A link can name one, so that two people meet the same figures.
 pub var seed = router.query("forest")?.to_int() else Seeds.fresh()
 
+// The player paints the figure that will be scored, and its flecks have gone all the way.
+tested claim if @phase == :painting {
+  forest.walk == trail.walk_for(@seed, @entries.size) and forest.tick == forest.walk.ticks
+}
+
 pub fn begin() {
   // The player has seen where this forest's figures stop, so a second outing gets new ones.
   if @phase == :results { @seed = Seeds.fresh() }

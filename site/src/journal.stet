@@ -4,7 +4,7 @@ import ./outline { Outline }
 import ./painting { Painting }
 import ./parts { Part }
 import ./score { Score, Sighting, sightings }
-import ./walk { Walk }
+import ./walk { Walk, is_outline_of }
 
 pub type Entry {
   pub readonly walk: Walk,
@@ -14,8 +14,13 @@ pub type Entry {
   pub readonly score: Score,
   pub readonly sightings: List<Sighting>,
 }
+  // The painting was judged against the figure as it stood at its walk's last tick.
+  claim is_outline_of(@outline, @walk.flesh_at(@walk.ticks))
+  claim @score == Score.of(@painting, @outline) and @sightings == sightings(@painting, @outline)
 
 pub fn Entry.new(walk: Walk, level: Level, painting: Painting) -> Entry {
+  claim identical(result.walk, walk) and result.level == level and result.painting == painting
+
   outline = walk.final_outline()
   Entry {
     walk,

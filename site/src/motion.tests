@@ -1,8 +1,10 @@
 import random
 import ./carpet { Carpet }
 import ./creatures { Creature }
-import ./grid { cell_count, columns }
+import ./grid { cell_count, column_of, columns, row_of }
 import ./outing { Share, level_count, share_at }
+import ./outline { Outline, area }
+import ./shuffle { Shuffle }
 import ./walk { Walk }
 
 const cells = List.filled_by(cell_count, cell => cell)
@@ -91,5 +93,35 @@ test "in every frame of a walk, the figure's flecks are as mixed as any others" 
 
     // One neighbor in 256 is a twin by chance, which makes 96, give or take 10.
     expect 55 < twins(carpet) < 140
+  }
+}
+
+// The cells that a fleck came into by stepping forward. It's read from the shuffle alone, which at
+// the first level leaves the ground still.
+fn arrivals(shuffle: Shuffle, heading: Int) -> List<Int> {
+  cells.filter(cell => {
+    source = shuffle.sources[cell]
+    (column_of(cell) - column_of(source)) * heading == 1
+      and (row_of(cell) - row_of(source)).abs() <= 1
+  })
+}
+
+// The match between a group of cells and an outline that has been moved along by so many cells.
+fn match_percent(group: [Int], outline: Outline, offset: Int) -> Int {
+  shared = group.count(cell => outline.cells[cell - offset] is not none)
+  100 * shared / (group.size + area(outline.cells) - shared)
+}
+
+test "the outline that's scored is where the last step leaves the flecks, and not a cell away" {
+  var rng = random.new(each(0..4))
+  walk = Walk(each(Creature.all), edit rng)
+  stepped = arrivals(shuffle_for(walk, walk.ticks - 1, 100, edit rng), walk.heading)
+  outline = walk.final_outline()
+
+  // It's short of 100 because a leg that's swinging doesn't move by just one cell.
+  exact = match_percent(stepped, outline, 0)
+  expect exact >= 85
+  for offset in [-1, 1, -columns, columns] {
+    expect match_percent(stepped, outline, offset) < exact
   }
 }

@@ -13,9 +13,16 @@ pub fn area(cells: [Part?]) -> Int { cells.count(part => part is not none) }
 
 // Returns none unless the figure covers something, and no more than an eighth of the clearing.
 pub fn Outline.of(take cells: List<Part?>) -> Outline? {
+  claim if result is some(outline) { outline.cells == cells }
+
   if cells.size != cell_count or not (0 < area(cells) <= cell_count / 8) { return none }
   Outline { cells }
 }
 
 // Whether each cell is inside the outline.
-pub fn Outline.mask(self) -> List<Bool> { @cells.map(part => part is not none) }
+pub fn Outline.mask(self) -> List<Bool> {
+  claim result.size == cell_count
+  claim every i in 0..cell_count { result[i] == (@cells[i] is not none) }
+
+  @cells.map(part => part is not none)
+}

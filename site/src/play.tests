@@ -1,4 +1,5 @@
 import test_tabs { css, wait }
+import ./frames { spread }
 import ./helpers {
   cell, cells_of, count_changes, drag_through, enter_forest, figure, gauge_percent, go_on,
   is_painted, mark_at, moss_at, paint_parts, play_figure, point_at_cell, wait_for_stop,
@@ -58,6 +59,21 @@ test "the verdict counts and colors the cells inside, outside and unpainted" {
   expect gold.r > 240 and gold.g > 190 and gold.b < 110
   expect rose.r > 2 * rose.g and rose.b > rose.g
   expect blue.b > 240 and blue.r < 150
+}
+
+test "the verdict draws the outline that was scored, right up to its edges" {
+  set_time_limit(2m)
+  tab = enter_forest()
+  play_figure(tab, 0, false)
+  outline = figure(0)
+  is_inside = outline.cells.map(part => part is not none)
+  near_edge = spread(3).filter(it => {
+    [it - 192, it - 1, it + 1, it + 192].any(next => is_inside.get(next) == not is_inside[it])
+  })
+
+  // The figure is blue, since none of it was painted, and the ground is dark.
+  expect near_edge.size > 200
+  expect near_edge.filter(it => (mark_at(tab, it).b > 200) != is_inside[it]) == []
 }
 
 test "painting the figure finds it, and the parts that were left out are unseen" {

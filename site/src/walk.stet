@@ -44,6 +44,8 @@ fn room_for(reaches: [F64], scale: F64) -> Int {
 
 // Has an item for each cell of the clearing, which is none where there's bare ground.
 pub fn Walk.flesh_at(self, tick: Int) -> List<Flesh?> {
+  claim result.size == cell_count
+
   skeleton = @creature.skeleton()
   var flesh = List<Flesh?>.filled(cell_count, none)
   for limb in skeleton.limbs {
@@ -57,12 +59,23 @@ pub fn Walk.flesh_at(self, tick: Int) -> List<Flesh?> {
   flesh
 }
 
+// Whether the outline has just the cells of this flesh, each with its part.
+pub spec fn is_outline_of(outline: Outline, flesh: [Flesh?]) -> Bool {
+  outline.cells == flesh.map(it => it?.part)
+}
+
 pub fn Walk.outline_at(self, tick: Int) -> Outline {
+  claim is_outline_of(result, @flesh_at(tick))
+
   Outline.of(@flesh_at(tick).map(flesh => flesh?.part))
     else panic("every creature covers some of the clearing, and under an eighth of it")
 }
 
-pub fn Walk.final_outline(self) -> Outline { @outline_at(@ticks) }
+pub fn Walk.final_outline(self) -> Outline {
+  claim is_outline_of(result, @flesh_at(@ticks))
+
+  @outline_at(@ticks)
+}
 
 // A joint in the clearing. It's at `rest` moved by `shift`, and next will be moved by `next_shift`.
 data Track { rest: Point, shift: Point, next_shift: Point, radius: F64 }
