@@ -4,7 +4,7 @@
 // ground's flecks hold still. All of the others are scattered, on the figure and off it alike. So
 // at 100 percent only the figure stirs, and at 0 there would be no trace of it.
 import random { Rng }
-import ./grid { Cell, cell_at, cell_count, column_of, row_of }
+import ./grid { Cell, cell_at, cell_count, column_of, columns, row_of }
 import ./outing { Share }
 import ./shuffle { Shuffle }
 import ./walk { Flesh, Walk }
@@ -19,9 +19,22 @@ type Plan {
   // The cells that have been given their flecks for good.
   is_settled: List<Bool> = List.filled(cell_count, false),
 }
+  claim @targets.size == cell_count and @is_settled.size == cell_count
+  claim every cell in 0..cell_count { @shuffle.sources[@targets[cell]] == cell }
+  claim every cell in 0..cell_count { @targets[@shuffle.sources[cell]] == cell }
+
+// Whether this cell's fleck has been given its place for good.
+spec fn Plan.has_sent(self, cell: Cell) -> Bool { @is_settled[@targets[cell]] }
 
 // Sends one cell's fleck to another cell, unless that's taken.
 fn Plan.send(edit self, from: Cell, to: Cell) {
+  proved require not @has_sent(from)
+  claim @is_settled == (old @is_settled).with_item_at(to, true)
+  claim (old @is_settled)[to] or @shuffle.sources[to] == from
+  claim every cell in 0..cell_count {
+    if (old @is_settled)[cell] { @shuffle.sources[cell] == (old @shuffle.sources)[cell] }
+  }
+
   if @is_settled[to] { return }
   (vacated, displaced) = (@targets[from], @shuffle.sources[to])
   @shuffle.swap(vacated, to)
@@ -31,6 +44,8 @@ fn Plan.send(edit self, from: Cell, to: Cell) {
 }
 
 fn Plan.loose_cells(self) -> List<Cell> {
+  claim every cell in result { not @is_settled[cell] }
+
   var cells = List<Cell>()
   for cell in 0..cell_count {
     if not @is_settled[cell] { cells.push(cell) }
@@ -39,18 +54,69 @@ fn Plan.loose_cells(self) -> List<Cell> {
   cells
 }
 
+// Whether the first cell is on the figure, and its next step takes it to the second.
+spec fn steps_to(flesh: [Flesh?], from: Int, to: Int) -> Bool {
+  flesh.get(from) is some(some(moving))
+    and 0 <= to < cell_count
+    and to % columns == from % columns + moving.across
+    and to / columns == from / columns + moving.down
+}
+
 // How the flecks move between this tick and the next.
 pub fn shuffle_for(walk: Walk, tick: Int, share: Share, edit rng: Rng) -> Shuffle {
+  spec figure = walk.flesh_at(tick)
+
+  // At the first level, each cell that the figure steps into gets a fleck that made that step.
+  claim if share == 100 {
+    every from in 0..cell_count {
+      every to in 0..cell_count {
+        if steps_to(figure, from, to) { steps_to(figure, result.sources[to], to) }
+      }
+    }
+  }
+
+  // The rest of the ground holds still.
+  claim if share == 100 {
+    every cell in 0..cell_count {
+      figure[cell] is not none
+        or result.sources[cell] == cell
+        or steps_to(figure, result.sources[cell], cell)
+    }
+  }
+
   flesh = walk.flesh_at(tick)
   var plan = Plan {}
 
   // The figure goes first, so that it pushes the ground's flecks out of its way.
   for cell in 0..cell_count {
+    invariant every to in 0..cell_count {
+      if plan.is_settled[to] {
+        plan.shuffle.sources[to] < cell and steps_to(flesh, plan.shuffle.sources[to], to)
+      }
+    }
+
+    invariant every from in 0..cell {
+      every to in 0..cell_count {
+        if share == 100 and steps_to(flesh, from, to) { plan.is_settled[to] }
+      }
+    }
+
     moving = flesh[cell] else continue
     if rng.below(100) < share and step(cell, moving) is some(to) { plan.send(cell, to) }
   }
 
+  spec stepped = plan
   for cell in 0..cell_count {
+    invariant every to in 0..cell_count {
+      if stepped.is_settled[to] {
+        plan.is_settled[to] and plan.shuffle.sources[to] == stepped.shuffle.sources[to]
+      } else if plan.is_settled[to] {
+        to < cell and plan.shuffle.sources[to] == to
+      } else {
+        share < 100 or to >= cell or flesh[to] is not none
+      }
+    }
+
     if flesh[cell] is none and rng.below(100) < share { plan.send(cell, cell) }
   }
 

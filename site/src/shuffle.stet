@@ -16,9 +16,21 @@ pub fn Shuffle.new() -> Shuffle {
   Shuffle { sources }
 }
 
-pub fn Shuffle.swap(edit self, a: Cell, b: Cell) { @sources.swap(a, b) }
+pub fn Shuffle.swap(edit self, a: Cell, b: Cell) {
+  claim @sources == (old @sources).swapped(a, b)
+
+  @sources.swap(a, b)
+}
 
 // Deals the flecks that are bound for these cells among them again, at random.
 pub fn Shuffle.scatter(edit self, cells: [Cell], edit rng: Rng) {
-  for i in 1..cells.size { @swap(cells[i], cells[rng.below(i + 1)]) }
+  claim every cell in 0..cell_count { cells.has(cell) or @sources[cell] == (old @sources)[cell] }
+
+  for i in 1..cells.size {
+    invariant every cell in 0..cell_count {
+      cells.has(cell) or @sources[cell] == (old @sources)[cell]
+    }
+
+    @swap(cells[i], cells[rng.below(i + 1)])
+  }
 }
