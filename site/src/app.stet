@@ -1,6 +1,7 @@
 import ./game
 import ./journal { Entry }
 import ./motion { shuffle_for }
+import ./outing { Outing }
 import ./play { Play }
 import ./progress { Progress }
 import ./results { Results }
@@ -13,6 +14,15 @@ import ./welcome { Welcome }
 // it, to replay it once it's scored, and to show how the game works on the first screen.
 claim never uses Walk.flesh_at except [shuffle_for, Entry.new, Entry.outline_at, Welcome]
 claim never uses Entry.new except [game.reveal_figure]
+
+// Only a reveal moves the outing on, and it does so by the verdict that it has just reached.
+claim never uses Outing.record except [game.reveal_figure]
+
+claim before Outing.record(outing, is_found) {
+  any Entry.new returned entry {
+    entry.level == outing.level() and entry.score.is_found() == is_found
+  }
+}
 
 with Seeds = RandomSeeds {}
 

@@ -4,7 +4,7 @@ import ./best
 import ./easel
 import ./forest
 import ./journal { Entry }
-import ./outing { Outing, share_at }
+import ./outing { Attempt, Outing, share_at }
 import ./seeds { Seeds }
 import ./trail
 
@@ -21,6 +21,10 @@ pub var seed = router.query("forest")?.to_int() else Seeds.fresh()
 tested claim if @phase == :painting {
   forest.walk == trail.walk_for(@seed, @entries.size) and forest.tick == forest.walk.ticks
 }
+
+// The ladder and the results tell of the same figures, with the same verdicts.
+tested claim @outing.attempts
+  == @entries.map(entry => Attempt { level: entry.level, is_found: entry.score.is_found() })
 
 pub fn begin() {
   // The player has seen where this forest's figures stop, so a second outing gets new ones.

@@ -46,9 +46,19 @@ pub type Outing { pub readonly attempts: List<Attempt>, pub readonly levels_clea
   // No figure was harder than the player had earned.
   claim every attempt in @attempts { attempt.level <= @levels_cleared }
 
-pub fn Outing.new() -> Outing { Outing { attempts: [], levels_cleared: 0 } }
+pub fn Outing.new() -> Outing {
+  claim result.attempts.is_empty() and result.level() == 0
 
-pub fn Outing.level(self) -> Level { min(@levels_cleared, level_count - 1) }
+  Outing { attempts: [], levels_cleared: 0 }
+}
+
+// The level of the next figure, which is the first one that hasn't been cleared.
+pub fn Outing.level(self) -> Level {
+  claim every level in 0..result { was_cleared(@attempts, level) }
+  claim result == level_count - 1 or not was_cleared(@attempts, result)
+
+  min(@levels_cleared, level_count - 1)
+}
 
 // Whether the last figure was found at this level, so that one more clears it.
 pub fn Outing.is_halfway(self) -> Bool {
@@ -59,7 +69,12 @@ pub fn Outing.lanterns_left(self) -> Int {
   lantern_count - @attempts.count(attempt => not attempt.is_found)
 }
 
-pub fn Outing.is_over(self) -> Bool { @lanterns_left() <= 0 or @levels_cleared == level_count }
+pub fn Outing.is_over(self) -> Bool {
+  claim result
+    == (@attempts.count(it => not it.is_found) >= 3 or was_cleared(@attempts, level_count - 1))
+
+  @lanterns_left() <= 0 or @levels_cleared == level_count
+}
 
 pub fn Outing.record(edit self, is_found: Bool) {
   require not @is_over()

@@ -1,9 +1,11 @@
 import test_tabs { BrowserTab, becomes_true, css, wait }
+import ./frames { KnownSeeds, cells_unlike, first_carpet, frames_of, spread }
 import ./grid { column_of, row_of }
 import ./helpers {
   cell, cells_of, count_changes, enter_forest, figure, gauge_percent, go_on, moss_at, play_figure,
-  play_outing,
+  play_outing, wait_for_stop, walk_of_figure,
 }
+import ./seeds { Seeds }
 
 with test_tabs
 
@@ -87,14 +89,23 @@ fn flicker(tab: BrowserTab) -> Int {
   count_changes(before, moss_at(tab, top))
 }
 
-test "fewer flecks keep step at the deeper levels, and clearing the last one ends the outing" {
+test "fewer flecks keep step at the deeper levels, and clearing the last one ends the outing"
+    with Seeds = KnownSeeds {} {
   set_time_limit(5m)
   tab = enter_forest()
+  var carpet = first_carpet()
   for number in 0..16 {
     // At 70% the other 30% are scattered, and at 8% it's 92%. Some land on a fleck of their own
     // shade.
     if number == 2 { expect 15 <= flicker(tab) <= 55 }
     if number == 15 { expect flicker(tab) >= 70 }
+
+    // Any other share would leave other flecks on the screen.
+    walk = walk_of_figure(number)
+    carpet = frames_of(walk, [100, 70, 50, 35, 25, 18, 12, 8][number / 2], carpet)[walk.ticks]
+    wait_for_stop(tab)
+    expect cells_unlike(tab, carpet, spread(251)) == []
+
     play_figure(tab, number, true)
     go_on(tab, label: if number == 15 { "See your results" } else { "Next figure" })
   }
