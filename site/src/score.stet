@@ -5,7 +5,8 @@ import ./painting { Painting }
 import ./parts { Part }
 
 // A figure is found by a match of at least this many percent. That forgives a shaky hand and a
-// memory that's several cells out, while a blind guess reaches it about one time in ten.
+// memory that's several cells out. The best blind blob reaches it between one time in five and
+// one in four, or up to about one in three if it's fitted to the creature (guesses.tests).
 pub const passing_percent = 30
 
 // A part is seen once this many percent of it are painted.

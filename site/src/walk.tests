@@ -72,7 +72,7 @@ test "painting where a figure started doesn't find it" (creature: Creature, seed
   expect not Score.of(painting, walk.final_outline()).is_found()
 }
 
-test "a blob that's painted blindly seldom finds a figure" {
+test "a long, level blob finds at most one figure in six (guesses.tests has the best blob)" {
   (x, radius) = (each(50.0, 96.0, 140.0), each(14.0, 22.0))
   (from, to) = (Point { x: x - 18.0, y: 74.0 }, Point { x: x + 18.0, y: 74.0 })
   var blob = Painting()
