@@ -1,4 +1,5 @@
 import ./game
+import ./invite { BrowserCopier, Copier }
 import ./journal { Entry }
 import ./motion { shuffle_for }
 import ./outing { Outing }
@@ -25,6 +26,7 @@ claim before Outing.record(outing, is_found) {
 }
 
 with Seeds = RandomSeeds {}
+with Copier = BrowserCopier {}
 
 view Page() {
   <div class="app dark" class.reading={game.phase == :results} on.keydown={toolbox.hear(event)}>

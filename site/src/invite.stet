@@ -2,6 +2,21 @@
 import browser
 import icons { Icon }
 
+// The clipboard is behind a port of our own, since the one in a test's browser never refuses.
+pub port Copier {
+  copy_text(text: Str) within 1m -> copied | refused
+}
+
+pub data BrowserCopier {}
+
+pub BrowserCopier is Copier {
+  fn copy_text(self, text: Str) -> Copier.copy_text {
+    claim (result is :copied) == (Clipboard.write(text) returned true)
+
+    if await Clipboard.write(text) { :copied } else { :refused }
+  }
+}
+
 type Stage = offered | copied | refused
 
 pub view Invite(seed: Int) {
@@ -9,7 +24,7 @@ pub view Invite(seed: Int) {
   var link = "{window.location.origin}{window.location.pathname}?forest={seed}"
 
   fn copy_link() {
-    @stage = if await Clipboard.write(@link) { :copied } else { :refused }
+    @stage = if await Copier.copy_text(@link) is :copied { :copied } else { :refused }
   }
 
   <button aria-live="polite" on.click={await copy_link()}>

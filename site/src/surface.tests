@@ -1,5 +1,8 @@
-import test_tabs { css }
-import ./helpers { cell, enter_forest, is_painted, pixel_of, point_at_cell, wait_for_stop }
+import test_tabs { BrowserTab, css }
+import ./grid { Cell }
+import ./helpers {
+  cell, drag_through, enter_forest, is_painted, pixel_of, point_at_cell, wait_for_stop,
+}
 
 with test_tabs
 
@@ -60,4 +63,51 @@ test "revealing in the middle of an outline fills it first" {
   // The loop holds 20 by 20 cells, and its line adds at most a cell all round.
   outside = tab.texts(css(".cells .outside dd"))[0].to_int() else 0
   expect 400 <= outside <= 23 * 23
+}
+
+fn touch_through(tab: BrowserTab, path: [Cell]) {
+  for i, target in path {
+    (x, y) = pixel_of(tab, target)
+    if i == 0 {
+      tab.finger_down(css("#surface"), x, y)
+    } else {
+      tab.finger_move(css("#surface"), x, y)
+    }
+  }
+}
+
+test "a touch that the browser cancels leaves no trace, and the next one paints" {
+  tool = each("Brush", "Outline", "Eraser")
+  tab = enter_forest()
+  wait_for_stop(tab)
+  drag_through(tab, [cell(20, 20)])
+  tab.click(tool)
+  touch_through(tab, [cell(20, 20), cell(80, 20), cell(80, 80)])
+  expect is_painted(tab, cell(if tool == "Eraser" { 20 } else { 50 }, 20)) == (tool != "Eraser")
+  tab.cancel_touch()
+  expect is_painted(tab, cell(20, 20))
+  expect not is_painted(tab, cell(50, 20)) and not is_painted(tab, cell(65, 35))
+
+  // The mouse isn't kept waiting for the finger, and there's no canceled stroke to undo.
+  point_at_cell(tab, cell(120, 60))
+  tab.pointer_down()
+  tab.pointer_up()
+  expect is_painted(tab, cell(120, 60)) == (tool != "Eraser")
+  if tool != "Eraser" { tab.click("Undo") }
+  tab.click("Undo")
+  expect tab.is_visible("I saw nothing") and tab.is_disabled("Undo")
+}
+
+test "a palm's canceled touch doesn't take back the mouse's stroke" {
+  tab = enter_forest()
+  wait_for_stop(tab)
+  point_at_cell(tab, cell(20, 20))
+  tab.pointer_down()
+  point_at_cell(tab, cell(50, 20))
+  touch_through(tab, [cell(50, 90)])
+  tab.cancel_touch()
+  point_at_cell(tab, cell(80, 20))
+  tab.pointer_up()
+  expect is_painted(tab, cell(35, 20)) and is_painted(tab, cell(70, 20))
+  expect not is_painted(tab, cell(50, 90))
 }

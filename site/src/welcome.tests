@@ -1,6 +1,6 @@
-import test_tabs { becomes_true, css, open_tab, wait }
+import test_tabs { becomes_true, css, open_blank_tab, open_tab, wait }
 import ./grid { Cell, columns }
-import ./helpers { count_changes, mark_at, moss_at }
+import ./helpers { count_changes, mark_at, moss_at, wait_for_stop }
 
 with test_tabs
 
@@ -41,4 +41,40 @@ test "another creature follows the stag" {
   expect becomes_true(3s, () => tab.count(css(".caption")) == 0)
   expect becomes_true(7s, () => tab.count(css(".caption")) == 1)
   expect not tab.is_visible("A stag, standing still")
+}
+
+test "for someone who prefers reduced motion, nothing moves until they ask" {
+  tab = open_blank_tab()
+  tab.set_reduced_motion(true)
+  tab.visit("/")
+  wait(100ms)
+  at_first = moss_at(tab, lattice)
+  wait(20s)
+  expect moss_at(tab, lattice) == at_first and at_first.all(color => color.g > color.r)
+  expect tab.is_visible("A stag, standing still")
+
+  tab.click("Let it move")
+  wait(3s)
+  expect moss_at(tab, lattice) != at_first and tab.is_visible("Freeze it")
+}
+
+test "a game that's entered from a frozen start still walks its figure, unlit" {
+  tab = open_blank_tab()
+  tab.set_reduced_motion(true)
+  tab.visit("/")
+  wait(2s)
+  at_first = moss_at(tab, lattice)
+  expect mark_at(tab, 0).a > 0
+  tab.click("Enter the forest")
+  wait_for_stop(tab)
+  expect moss_at(tab, lattice) != at_first and lattice.all(it => mark_at(tab, it).a == 0)
+}
+
+test "each visit has a carpet of its own" {
+  tab = open_tab("/")
+  wait(100ms)
+  at_first = moss_at(tab, lattice)
+  tab.reload()
+  wait(100ms)
+  expect count_changes(at_first, moss_at(tab, lattice)) > 60
 }
