@@ -19,6 +19,7 @@ type Plan {
   // The cells that have been given their flecks for good.
   is_settled: List<Bool> = List.filled(cell_count, false),
 }
+  // `targets` and the shuffle undo each other.
   claim @targets.size == cell_count and @is_settled.size == cell_count
   claim every cell in 0..cell_count { @shuffle.sources[@targets[cell]] == cell }
   claim every cell in 0..cell_count { @targets[@shuffle.sources[cell]] == cell }
@@ -89,6 +90,8 @@ pub fn shuffle_for(walk: Walk, tick: Int, share: Share, edit rng: Rng) -> Shuffl
 
   // The figure goes first, so that it pushes the ground's flecks out of its way.
   for cell in 0..cell_count {
+    // A settled cell has a fleck that stepped into it, and at 100 percent no step has been left
+    // out.
     invariant every to in 0..cell_count {
       if plan.is_settled[to] {
         plan.shuffle.sources[to] < cell and steps_to(flesh, plan.shuffle.sources[to], to)
@@ -107,6 +110,7 @@ pub fn shuffle_for(walk: Walk, tick: Int, share: Share, edit rng: Rng) -> Shuffl
 
   spec stepped = plan
   for cell in 0..cell_count {
+    // The figure's flecks keep their places, and any other settled cell keeps its own fleck.
     invariant every to in 0..cell_count {
       if stepped.is_settled[to] {
         plan.is_settled[to] and plan.shuffle.sources[to] == stepped.shuffle.sources[to]

@@ -132,9 +132,7 @@ pub proof fn painted_part_is_seen(painting: Painting, outline: Outline, part: Pa
   claim sightings(painting, outline).has(Sighting { part, is_seen: true })
 
   prove paint_on(part, painting, outline) == size_of(part, outline)
-  prove counts_as_seen(part, painting, outline)
   prove Part.all.filter(it => outline.cells.has(it)).has(part)
-  prove sightings(painting, outline).map(it => it.part).has(part)
 }
 
 pub proof fn stray_paint_never_helps(tidy: Score, messy: Score) {

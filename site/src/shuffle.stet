@@ -26,11 +26,5 @@ pub fn Shuffle.swap(edit self, a: Cell, b: Cell) {
 pub fn Shuffle.scatter(edit self, cells: [Cell], edit rng: Rng) {
   claim every cell in 0..cell_count { cells.has(cell) or @sources[cell] == (old @sources)[cell] }
 
-  for i in 1..cells.size {
-    invariant every cell in 0..cell_count {
-      cells.has(cell) or @sources[cell] == (old @sources)[cell]
-    }
-
-    @swap(cells[i], cells[rng.below(i + 1)])
-  }
+  for i in 1..cells.size { @swap(cells[i], cells[rng.below(i + 1)]) }
 }
