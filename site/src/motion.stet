@@ -46,6 +46,7 @@ fn Plan.send(edit self, from: Cell, to: Cell) {
 
 fn Plan.loose_cells(self) -> List<Cell> {
   claim every cell in result { not @is_settled[cell] }
+  claim every cell in 0..cell_count { @is_settled[cell] or result.has(cell) }
 
   var cells = List<Cell>()
   for cell in 0..cell_count {
@@ -82,6 +83,14 @@ pub fn shuffle_for(walk: Walk, tick: Int, share: Share, edit rng: Rng) -> Shuffl
       figure[cell] is not none
         or result.sources[cell] == cell
         or steps_to(figure, result.sources[cell], cell)
+    }
+  }
+
+  // Below it, nothing but the figure's steps is spared from the scattering, so no other clue can
+  // tell the figure from the ground.
+  claim before Shuffle.scatter(planned, scattered, _) {
+    share == 100 or every cell in 0..cell_count {
+      scattered.has(cell) or steps_to(figure, planned.sources[cell], cell)
     }
   }
 
