@@ -1,8 +1,8 @@
 // Turns a walk into movements of flecks. Nothing here can see the carpet.
 //
-// At each tick, a share of the figure's flecks step along with it, and the same share of the
-// ground's flecks hold still. All of the others are scattered, on the figure and off it alike. So
-// at 100 percent only the figure stirs, and at 0 there would be no trace of it.
+// At each tick, a share of the figure's flecks step along with it. At 100 percent the ground holds
+// still, so only the figure stirs. Below that, all other flecks are scattered, on the figure and
+// off it alike, since any stillness in the ground would show the figure as a patch of flicker.
 import random { Rng }
 import ./grid { Cell, cell_at, cell_count, column_of, columns, row_of }
 import ./outing { Share }
@@ -117,20 +117,22 @@ pub fn shuffle_for(walk: Walk, tick: Int, share: Share, edit rng: Rng) -> Shuffl
     if rng.below(100) < share and step(cell, moving) is some(to) { plan.send(cell, to) }
   }
 
-  spec stepped = plan
-  for cell in 0..cell_count {
-    // The figure's flecks keep their places, and any other settled cell keeps its own fleck.
-    invariant every to in 0..cell_count {
-      if stepped.is_settled[to] {
-        plan.is_settled[to] and plan.shuffle.sources[to] == stepped.shuffle.sources[to]
-      } else if plan.is_settled[to] {
-        to < cell and plan.shuffle.sources[to] == to
-      } else {
-        share < 100 or to >= cell or flesh[to] is not none
+  if share == 100 {
+    spec stepped = plan
+    for cell in 0..cell_count {
+      // The figure's flecks keep their places, and any other settled cell keeps its own fleck.
+      invariant every to in 0..cell_count {
+        if stepped.is_settled[to] {
+          plan.is_settled[to] and plan.shuffle.sources[to] == stepped.shuffle.sources[to]
+        } else if plan.is_settled[to] {
+          to < cell and plan.shuffle.sources[to] == to
+        } else {
+          to >= cell or flesh[to] is not none
+        }
       }
-    }
 
-    if flesh[cell] is none and rng.below(100) < share { plan.send(cell, cell) }
+      if flesh[cell] is none { plan.send(cell, cell) }
+    }
   }
 
   plan.shuffle.scatter(plan.loose_cells(), edit rng)

@@ -95,10 +95,8 @@ test "fewer flecks keep step at the deeper levels, and clearing the last one end
   tab = enter_forest()
   var carpet = first_carpet()
   for number in 0..16 {
-    // At 70% the other 30% are scattered, and at 8% it's 92%. Some land on a fleck of their own
-    // shade.
-    if number == 2 { expect 15 <= flicker(tab) <= 55 }
-    if number == 15 { expect flicker(tab) >= 70 }
+    // Below the first level the whole ground is scattered. Some flecks land on their own shade.
+    if number is 2 | 15 { expect flicker(tab) >= 70 }
 
     // Any other share would leave other flecks on the screen.
     walk = walk_of_figure(number)
