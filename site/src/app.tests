@@ -1,5 +1,5 @@
 import test_tabs { BrowserTab, css, open_blank_tab, open_tab, wait }
-import ./helpers { cell, drag_through, go_on, wait_for_stop }
+import ./helpers { cell, drag_through, enter_forest, go_on, wait_for_stop }
 
 with test_tabs
 
@@ -30,6 +30,22 @@ test "at any size, the whole clearing shows, and stays put between the walk and 
   expect not tab.overflows_horizontally(css("html"))
   go_on(tab, label: "Finish here")
   expect not tab.overflows_horizontally(css("html"))
+}
+
+test "a small phone on its side shows the whole clearing, and the button isn't under it" {
+  tab = open_blank_tab()
+  tab.resize(533, 320)
+  tab.visit("/")
+  tab.scroll_by(css("#moss"), 0, 2000)
+  expect not tab.bounding_box("Enter the forest").overlaps(tab.bounding_box(css("#moss")))
+  expect is_in_window(tab, css("#moss"), 320)
+}
+
+test "a phone on its side shows the lanterns" {
+  tab = enter_forest()
+  tab.resize(568, 320)
+  lanterns = tab.bounding_box(css(".lanterns"))
+  expect lanterns.x + lanterns.width <= 568.0
 }
 
 test "a link that names no real forest still opens one" {
