@@ -36,9 +36,8 @@ test "a small phone on its side shows the whole clearing, and the button isn't u
   tab = open_blank_tab()
   tab.resize(533, 320)
   tab.visit("/")
-  tab.scroll_by(css("#moss"), 0, 2000)
   expect not tab.bounding_box("Enter the forest").overlaps(tab.bounding_box(css("#moss")))
-  expect is_in_window(tab, css("#moss"), 320)
+  expect is_in_window(tab, css("#moss"), 320) and is_in_window(tab, "Enter the forest", 320)
 }
 
 test "a phone on its side shows the lanterns" {

@@ -1,0 +1,81 @@
+// Tries each screen in windows of many shapes, on both sides of each size where the styles change.
+import test_tabs { BoundingBox, BrowserTab, css, open_tab }
+import ./helpers { cell, drag_through, wait_for_stop }
+
+with test_tabs
+
+const widths = [320, 480, 560, 561, 640, 720, 940, 941, 1366]
+const heights = [240, 320, 400, 480, 481, 600, 601, 760, 761]
+
+fn holds(box: BoundingBox, x: F64, y: F64) -> Bool {
+  box.x <= x <= box.x + box.width and box.y <= y <= box.y + box.height
+}
+
+fn is_within(box: BoundingBox, window: BoundingBox) -> Bool {
+  holds(window, box.x, box.y) and holds(window, box.x + box.width, box.y + box.height)
+}
+
+// Whether this button's middle is in the window, with no other button or the clearing over it.
+fn is_in_reach(
+  button: BoundingBox,
+  buttons: [BoundingBox],
+  clearing: BoundingBox,
+  window: BoundingBox,
+) -> Bool {
+  (x, y) = (button.x + button.width / 2.0, button.y + button.height / 2.0)
+  holds(window, x, y)
+    and not holds(clearing, x, y)
+    and buttons.count(other => holds(other, x, y)) == 1
+}
+
+// Scrolls down from the top until the whole clearing has shown and each button has been in reach.
+fn can_use_all(tab: BrowserTab, window: BoundingBox) -> Bool {
+  tab.scroll_by(css("#moss"), 0, -5000)
+  var was_reached = List.filled(tab.count(css("button")), false), has_shown = false
+  for _ in 0..30 {
+    (buttons, clearing) = (tab.bounding_boxes(css("button")), tab.bounding_box(css("#moss")))
+    has_shown = has_shown or is_within(clearing, window)
+    for i, button in buttons {
+      if is_in_reach(button, buttons, clearing, window) { was_reached[i] = true }
+    }
+
+    if has_shown and not was_reached.has(false) { return true }
+    tab.scroll_by(css("#moss"), 0, 32)
+  }
+
+  false
+}
+
+type Screen = welcome | painting | verdict
+
+fn open_screen(screen: Screen) -> BrowserTab {
+  tab = open_tab("/")
+  tab.set_frame_rate(20)
+  if screen == :welcome {
+    tab.click("Freeze it")
+    return tab
+  }
+
+  tab.click("Enter the forest")
+  wait_for_stop(tab)
+  drag_through(tab, [cell(50, 50)])
+  if screen == :verdict { tab.click("Reveal") }
+  tab
+}
+
+test "in any window, the whole clearing shows, every button is in reach, and nothing runs off the side" {
+  set_time_limit(5m)
+  tab = open_screen(each(Screen.all))
+  var unusable = List<(Int, Int)>()
+  for width in widths {
+    for height in heights {
+      tab.resize(width, height)
+      window = BoundingBox { x: 0, y: 0, width: F64(width), height: F64(height) }
+      if tab.overflows_horizontally(css("html")) or not can_use_all(tab, window) {
+        unusable.push((width, height))
+      }
+    }
+  }
+
+  expect unusable == []
+}
