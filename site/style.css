@@ -54,7 +54,7 @@ button.primary:not(:disabled):hover { background: #cdee7c }
 }
 
 .bar { display: flex; align-items: center; justify-content: space-between; gap: 1rem; height: var(--bar-height) }
-.bar h1 { font-size: 1.55rem; white-space: nowrap }
+.bar h1 { font-size: min(1.55rem, 3vw); white-space: nowrap }
 .bar h1 em { color: var(--leaf) }
 
 .scene {
@@ -67,13 +67,12 @@ button.primary:not(:disabled):hover { background: #cdee7c }
 
 .progress { display: flex; align-items: center; gap: 1.25rem }
 .progress > small { font-size: 0.8rem }
-.ladder { display: flex; gap: 0.3rem; margin: 0; padding: 0; list-style: none }
+.ladder { display: grid; grid-auto-flow: column; grid-auto-columns: minmax(min-content, 2.5rem); gap: 0.3rem; margin: 0; padding: 0; list-style: none }
 
 .ladder li {
   display: grid;
   grid-template-columns: 1fr 1fr;
   gap: 2px;
-  width: 2.5rem;
   margin: 0;
   color: #7d9279;
   font-size: 0.75rem;
@@ -261,10 +260,13 @@ button.primary:not(:disabled):hover { background: #cdee7c }
   .panel { gap: 0.75rem }
   .panel hgroup.prompt { min-height: 7.5rem }
   .scene { display: flex; flex-direction: column }
-  .clearing { align-self: stretch }
+
+  /* It sticks on top of the panel, so it has to leave some of the window for that. */
+  .clearing { align-self: center; width: min(100%, (100dvh - 9rem) * 1.5) }
+
   .headline { font-size: 1.7rem }
   .bar { flex-wrap: wrap; gap: 0.4rem 1rem; height: auto; padding-block: 0.75rem }
+  .bar h1 { font-size: 1.55rem }
   .progress { flex: 1 0 18rem; gap: 0.75rem }
-  .ladder { flex: 1 }
-  .ladder li { flex: 1; width: auto }
+  .ladder { flex: 1; grid-auto-columns: 1fr }
 }
