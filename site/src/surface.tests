@@ -111,3 +111,14 @@ test "a palm's canceled touch doesn't take back the mouse's stroke" {
   expect is_painted(tab, cell(35, 20)) and is_painted(tab, cell(70, 20))
   expect not is_painted(tab, cell(50, 90))
 }
+
+test "a mouse that slips off the clearing doesn't move the keyboard's stroke" {
+  tab = enter_forest()
+  wait_for_stop(tab)
+  point_at_cell(tab, cell(20, 20))
+  tab.key_down("space")
+  tab.hover("Reveal")
+  tab.press("right")
+  tab.key_up("space")
+  expect not is_painted(tab, cell(60, 42)) and is_painted(tab, cell(26, 20))
+}
