@@ -122,3 +122,69 @@ test "a mouse that slips off the clearing doesn't move the keyboard's stroke" {
   tab.key_up("space")
   expect not is_painted(tab, cell(60, 42)) and is_painted(tab, cell(26, 20))
 }
+
+type Hand = keyboard | mouse | finger
+
+// Starts a stroke at this cell. The mouse puts the keyboard's brush there.
+fn start_stroke(tab: BrowserTab, hand: Hand, start: Cell) {
+  point_at_cell(tab, start)
+  match hand {
+    :keyboard => tab.key_down("space")
+    :mouse => tab.pointer_down()
+    :finger => touch_through(tab, [start])
+  }
+}
+
+// Takes the stroke 12 cells to the right of its start, and ends it.
+fn finish_stroke(tab: BrowserTab, hand: Hand, start: Cell) {
+  match hand {
+    :keyboard => {
+      for _ in 0..4 { tab.press("right") }
+      tab.key_up("space")
+    }
+    :mouse => {
+      point_at_cell(tab, start + 12)
+      tab.pointer_up()
+    }
+    :finger => {
+      (x, y) = pixel_of(tab, start + 12)
+      tab.finger_move(css("#surface"), x, y)
+      tab.finger_up()
+    }
+  }
+}
+
+// Presses, moves, lets go and leaves, which is all that a hand can do to the clearing.
+fn meddle(tab: BrowserTab, hand: Hand) {
+  match hand {
+    :keyboard => for key in ["space", "down", "left"] { tab.press(key) }
+    :mouse => {
+      drag_through(tab, [cell(150, 100), cell(170, 100)])
+      tab.hover("Reveal")
+    }
+    :finger => {
+      touch_through(tab, [cell(150, 100), cell(170, 100)])
+      tab.finger_up()
+    }
+  }
+}
+
+test "whichever hand is making a stroke, nothing that another does changes it" {
+  set_time_limit(2m)
+  hand = each(Hand.all)
+  tab = enter_forest()
+  wait_for_stop(tab)
+  start_stroke(tab, hand, cell(20, 20))
+  for other in Hand.all {
+    if other != hand { meddle(tab, other) }
+  }
+
+  expect tab.count(css(".brush")) == 1
+  finish_stroke(tab, hand, cell(20, 20))
+  expect is_painted(tab, cell(20, 20)) and is_painted(tab, cell(35, 20))
+
+  // A stroke of radius 5 that's 12 cells long covers at most 81 cells and 12 columns of 11.
+  tab.click("Reveal")
+  counts = tab.texts(css(".cells dd")).map(text => text.replace(",", "").to_int() else -1)
+  expect 69 + 12 * 9 <= counts[0] + counts[1] <= 81 + 12 * 11
+}
