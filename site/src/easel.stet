@@ -82,9 +82,11 @@ pub fn cancel(pointer: Int) {
   if not is_busy_for(pointer) and @gesture.take() is some(held) { @painting = held.before }
 }
 
-pub fn leave() { @cursor = none }
+pub fn leave(pointer: Int) {
+  if not is_busy_for(pointer) { @cursor = none }
+}
 
-// Only one pointer paints at a time, so a resting palm or a second finger does nothing.
+// Only one pointer paints at a time, so a palm or a second finger that joins it does nothing.
 fn is_busy_for(pointer: Int) -> Bool { @gesture is some(held) and held.pointer != pointer }
 
 fn end_stroke() {

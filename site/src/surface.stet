@@ -55,7 +55,7 @@ pub view Surface() {
     on.pointermove={easel.move(event.id, point_of(event))}
     on.pointerup={easel.lift(event.id)}
     on.pointercancel={easel.cancel(event.id)}
-    on.pointerleave={easel.leave()}
+    on.pointerleave={easel.leave(event.id)}
   >
     <svg viewBox="0 0 {columns} {rows}" aria-hidden="true">
       if easel.is_open and easel.cursor is some(cursor) {
