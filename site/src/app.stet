@@ -11,8 +11,8 @@ import ./toolbox
 import ./walk { Walk }
 import ./welcome { Welcome }
 
-// Nothing knows a figure's shape, and so nothing can draw it, except to move its flecks, to score
-// it, to replay it once it's scored, and to show how the game works on the first screen.
+// Nothing asks a walk for its figure's shape, except to move its flecks, to score it, to replay it
+// once it's scored, and to show how the game works on the first screen.
 claim never uses Walk.flesh_at except [shuffle_for, Entry.new, Entry.outline_at, Welcome]
 claim never uses Entry.new except [game.reveal_figure]
 
