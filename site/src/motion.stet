@@ -88,6 +88,7 @@ pub fn shuffle_for(walk: Walk, tick: Int, share: Share, edit rng: Rng) -> Shuffl
 
   // Below it, nothing but the figure's steps is spared from the scattering, so no other clue can
   // tell the figure from the ground.
+  claim Shuffle.scatter.calls.size == 1
   claim before Shuffle.scatter(planned, scattered, _) {
     share == 100 or every cell in 0..cell_count {
       scattered.has(cell) or steps_to(figure, planned.sources[cell], cell)
