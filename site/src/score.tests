@@ -1,7 +1,8 @@
-import ./grid { Cell, cell_count }
+import ./grid { Cell, cell_count, column_of, row_of }
 import ./outline { Outline }
 import ./painting { Painting }
 import ./parts { Part }
+import ./trail
 
 // The antlers are cells 0 to 9, the body is 10 to 79, and the legs are 80 to 99.
 fn figure() -> Outline {
@@ -58,4 +59,29 @@ test "a part can be seen on a figure that wasn't found" {
 test "an outline that's empty or fills the clearing is refused" {
   expect Outline.of(List<Part?>.filled(cell_count, none)) is none
   expect Outline.of(List<Part?>.filled(cell_count, Part.body)) is none
+}
+
+// The first figure of `?forest=7`.
+fn stag() -> Outline { trail.walk_for(7, 0).final_outline() }
+
+fn all_cells() -> List<Cell> { List.filled_by(cell_count, i => Cell(i)) }
+
+fn painting_of(cells: [Cell]) -> Painting {
+  var painting = Painting()
+  painting.paint(cells)
+  painting
+}
+
+fn disc(column: Int, row: Int, radius: Int) -> List<Cell> {
+  all_cells().filter(it => {
+    (column_of(it) - column).pow(2) + (row_of(it) - row).pow(2) <= radius * radius
+  })
+}
+
+test "one disc finds the stag, and sees none of its parts" {
+  blob = painting_of(disc(62, 54, 36))
+  score = Score.of(blob, stag())
+  expect score == Score { inside: 1601, outside: 2452, missed: 449 }
+  expect score.percent() == 35 and score.is_found()
+  expect sightings(blob, stag()).map(it => it.is_seen) == List.filled(6, false)
 }
