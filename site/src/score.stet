@@ -1,5 +1,5 @@
 // How well a painting matches a figure's final outline.
-import ./grid { cell_count }
+import ./grid { cell_count, columns }
 import ./outline { Outline, area }
 import ./painting { Painting }
 import ./parts { Part }
@@ -66,6 +66,29 @@ spec fn paint_on(part: Part, painting: Painting, outline: Outline) -> Int {
   cells_where(i => painting.cells[i] and outline.cells[i] == part)
 }
 
+// A part's surround is the bare ground within 12 columns and 12 rows of any of its cells.
+spec fn is_in_surround(cell: Int, part: Part, outline: Outline) -> Bool {
+  outline.cells[cell] is none and any own in 0..cell_count {
+    outline.cells[own] == part
+      and -12 <= own % columns - cell % columns <= 12
+      and -12 <= own / columns - cell / columns <= 12
+  }
+}
+
+spec fn size_round(part: Part, outline: Outline) -> Int {
+  cells_where(i => is_in_surround(i, part, outline))
+}
+
+spec fn paint_round(part: Part, painting: Painting, outline: Outline) -> Int {
+  cells_where(i => painting.cells[i] and is_in_surround(i, part, outline))
+}
+
+// The share of the part that's painted is at least twice the share of its surround.
+spec fn is_picked_out(part: Part, painting: Painting, outline: Outline) -> Bool {
+  paint_on(part, painting, outline) * size_round(part, outline)
+    >= 2 * paint_round(part, painting, outline) * size_of(part, outline)
+}
+
 // Two fifths of the part are painted, and three tenths of all the paint is on the figure.
 spec fn counts_as_seen(part: Part, painting: Painting, outline: Outline) -> Bool {
   inside = cells_where(i => painting.cells[i] and outline.cells[i] is not none)
@@ -80,6 +103,10 @@ pub fn sightings(painting: Painting, outline: Outline) -> List<Sighting> {
   claim result.map(it => it.part) == Part.all.filter(part => outline.cells.has(part))
   claim every sighting in result {
     sighting.is_seen == counts_as_seen(sighting.part, painting, outline)
+  }
+
+  claim every sighting in result {
+    if sighting.is_seen { is_picked_out(sighting.part, painting, outline) }
   }
 
   claim if result.any(sighting => sighting.is_seen) { Score.of(painting, outline).is_aimed() }
@@ -120,6 +147,12 @@ pub proof fn exact_painting_is_perfect(painting: Painting, outline: Outline) {
 pub proof fn untouched_part_is_unseen(painting: Painting, outline: Outline, part: Part) {
   require every i in 0..cell_count { not (painting.cells[i] and outline.cells[i] == part) }
   claim not sightings(painting, outline).has(Sighting { part, is_seen: true })
+}
+
+// Nor one that's lost in a blob, which has covered most of the ground beside it too.
+pub proof fn buried_part_is_unseen(painting: Painting, outline: Outline, part: Part) {
+  require 2 * paint_round(part, painting, outline) > size_round(part, outline)
+  claim not sightings(painting, outline).any(it => it.part == part and it.is_seen)
 }
 
 // Nor do they call a part unseen that was painted all over, on a figure that was found.
