@@ -193,6 +193,7 @@ button.primary:not(:disabled):hover { background: #cdee7c }
 }
 
 .parts li.unseen { border: 1px dashed rgb(132 200 255 / 0.55); color: var(--missed) }
+.buried { color: var(--missed) }
 
 /* The tools */
 

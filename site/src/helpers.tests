@@ -1,4 +1,5 @@
 // What the page tests share.
+import math { tau }
 import test_tabs { BrowserTab, TestColor, becomes_true, css, open_tab, wait }
 import ./grid { Cell, column_of, columns, row_of }
 import ./outline { Outline }
@@ -76,6 +77,19 @@ pub fn paint_parts(tab: BrowserTab, outline: Outline, parts: [Part]) {
 
     drag_through(tab, path)
   }
+}
+
+// Fills a disc with the outline tool, whose line adds a cell to its radius.
+pub fn paint_disc(tab: BrowserTab, column: Int, row: Int, radius: F64) {
+  tab.click("Outline")
+  drag_through(tab, List.filled_by(25, i => {
+    angle = tau * F64(i) / 24.0
+    (across, down) = (radius * angle.cos(), radius * angle.sin())
+    cell(
+      column + across.round().to_int_clamped(-99, 99),
+      row + down.round().to_int_clamped(-99, 99),
+    )
+  }))
 }
 
 pub fn go_on(tab: BrowserTab, label: Str = "Next figure") {

@@ -37,10 +37,19 @@ pub fn Entry.outline_at(self, tick: Int) -> Outline { @walk.outline_at(tick) }
 
 pub fn Entry.unseen_parts(self) -> List<Part> {
   claim every part: Part {
-    result.has(part) == @sightings.has(Sighting { part, is_seen: false })
+    result.has(part) == @sightings.any(it => it.part == part and not it.is_seen())
   }
 
-  @sightings.filter(it => not it.is_seen).map(it => it.part)
+  @sightings.filter(it => not it.is_seen()).map(it => it.part)
+}
+
+// The parts that went unseen only because too much was painted round them.
+pub fn Entry.buried_parts(self) -> List<Part> {
+  claim every part: Part {
+    result.has(part) == @sightings.has(Sighting { part, outcome: :buried })
+  }
+
+  @sightings.filter(it => it.outcome == :buried).map(it => it.part)
 }
 
 // How many figures had a part, and on how many of them it went unseen.
@@ -56,7 +65,7 @@ pub fn Tally.unseen_percent(self) -> Int {
 pub fn tallies(sightings: [Sighting]) -> List<Tally> {
   claim every tally in result {
     tally.shown == sightings.count(it => it.part == tally.part)
-      and tally.unseen == sightings.count(it => it.part == tally.part and not it.is_seen)
+      and tally.unseen == sightings.count(it => it.part == tally.part and not it.is_seen())
   }
 
   claim every sighting in sightings { result.any(tally => tally.part == sighting.part) }
@@ -74,7 +83,7 @@ pub fn tallies(sightings: [Sighting]) -> List<Tally> {
     }
 
     shown = sightings.count(it => it.part == part)
-    unseen = sightings.count(it => it.part == part and not it.is_seen)
+    unseen = sightings.count(it => it.part == part and not it.is_seen())
     if shown > 0 { found.push(Tally { part, shown, unseen }) }
   }
 
@@ -82,8 +91,9 @@ pub fn tallies(sightings: [Sighting]) -> List<Tally> {
 }
 
 test "parts are ranked by the share of their showings that went unseen" {
-  unseen = [Part.legs, Part.legs, Part.tail].map(part => Sighting { part, is_seen: false })
-  seen = [Part.head, Part.legs].map(part => Sighting { part, is_seen: true })
+  missed = [Part.legs, Part.tail].map(part => Sighting { part, outcome: :missed })
+  unseen = missed + [Sighting { part: :legs, outcome: :buried }]
+  seen = [Part.head, Part.legs].map(part => Sighting { part, outcome: :seen })
   expect tallies(seen + unseen) == [
     Tally { part: :tail, shown: 1, unseen: 1 },
     Tally { part: :legs, shown: 3, unseen: 2 },

@@ -1,6 +1,6 @@
 // Tries each screen in windows of many shapes, on both sides of each size where the styles change.
 import test_tabs { BoundingBox, BrowserTab, css, open_tab }
-import ./helpers { cell, drag_through, wait_for_stop }
+import ./helpers { cell, drag_through, enter_forest, paint_disc, wait_for_stop }
 
 with test_tabs
 
@@ -46,9 +46,18 @@ fn can_use_all(tab: BrowserTab, window: BoundingBox) -> Bool {
   false
 }
 
-type Screen = welcome | painting | verdict
+// A blob gets the longest verdict.
+type Screen = welcome | painting | verdict | blob_verdict
 
 fn open_screen(screen: Screen) -> BrowserTab {
+  if screen == :blob_verdict {
+    tab = enter_forest()
+    wait_for_stop(tab)
+    paint_disc(tab, 62, 54, 35.5)
+    tab.click("Reveal")
+    return tab
+  }
+
   tab = open_tab("/")
   tab.set_frame_rate(20)
   if screen == :welcome {

@@ -2,7 +2,7 @@ import test_tabs { css, wait }
 import ./frames { spread }
 import ./helpers {
   cell, cells_of, count_changes, drag_through, enter_forest, figure, gauge_percent, go_on,
-  is_painted, mark_at, moss_at, paint_parts, play_figure, point_at_cell, wait_for_stop,
+  is_painted, mark_at, moss_at, paint_disc, paint_parts, play_figure, point_at_cell, wait_for_stop,
 }
 import ./outline { area }
 
@@ -84,6 +84,36 @@ test "painting the figure finds it, and the parts that were left out are unseen"
   expect tab.is_visible("You found the stag.")
   expect tab.texts(css(".parts li"))
     == ["Antlers unseen", "Head seen", "Neck seen", "Body seen", "Tail seen", "Legs unseen"]
+  expect tab.count(css(".buried")) == 0
+}
+
+test "a shapeless blob finds the stag, and is told why it saw no part" {
+  tab = enter_forest()
+  wait_for_stop(tab)
+  paint_disc(tab, 62, 54, 35.5)
+  tab.click("Reveal")
+  expect tab.is_visible("You found the stag.") and tab.count(css(".parts .unseen")) == 6
+  expect tab.texts(css(".buried"))
+    == ["Too much was painted round the antlers, head, neck, body, tail and legs."]
+
+  go_on(tab, label: "Finish here")
+  expect tab.texts(css(".tallies dd")) == List.filled(6, "1 of 1")
+  expect tab.texts(css(".notes .unseen")) == ["Unseen: antlers, head, neck, body, tail, legs"]
+  expect tab.has_text(
+    css(".results"),
+    "at least twice as fully as the ground within 12 cells of it",
+  )
+}
+
+test "the verdict names just the parts that had too much paint round them" {
+  tab = enter_forest()
+  wait_for_stop(tab)
+  paint_parts(tab, figure(0), [:head, :neck, :body])
+  tail = cells_of(figure(0), :tail)
+  paint_disc(tab, tail[0] % 192, tail[0] / 192, 16.0)
+  tab.click("Reveal")
+  expect tab.texts(css(".parts .unseen")) == ["Antlers unseen", "Tail unseen", "Legs unseen"]
+  expect tab.texts(css(".buried")) == ["Too much was painted round the tail."]
 }
 
 test "painting everything doesn't win" {

@@ -6,7 +6,7 @@ import ./invite { Invite }
 import ./journal { Entry, tallies }
 import ./marks { Marks, Overlay }
 import ./outing { Outing, level_count, share_at }
-import ./score { seen_percent }
+import ./score { seen_percent, surround_reach }
 
 pub view Results() {
   <main class="results">
@@ -68,7 +68,8 @@ view UnseenParts(entries: [Entry]) {
       }
     </dl>
     <small>
-      "A part is unseen if under {seen_percent}% of it was painted, or if the paint was far more off the figure than on it."
+      "A part is unseen if under {seen_percent}% of it was painted, or if the paint was far more off the figure than on it. "
+      "It's also unseen if too much was painted round it: a part has to be painted at least twice as fully as the ground within {surround_reach} cells of it."
     </small>
   </section>
 }

@@ -1,5 +1,5 @@
 // How well a painting matches a figure's final outline.
-import ./grid { cell_count, columns }
+import ./grid { Cell, cell_at, cell_count, column_of, columns, row_of }
 import ./outline { Outline, area }
 import ./painting { Painting }
 import ./parts { Part }
@@ -9,8 +9,11 @@ import ./parts { Part }
 // one in four, or up to about one in three if it's fitted to the creature (guesses.tests).
 pub const passing_percent = 30
 
-// A part is seen once this many percent of it are painted.
+// A part can't be seen until this many percent of it are painted.
 pub const seen_percent = 40
+
+// A part has to stand out from the ground that's within this many columns and rows of it.
+pub const surround_reach = 12
 
 pub type Count = Int where 0 <= it <= cell_count
 
@@ -58,7 +61,12 @@ pub fn Score.is_found(self) -> Bool {
 // Whether enough of the paint is on the figure to believe that it was aimed.
 fn Score.is_aimed(self) -> Bool { 100 * @inside >= passing_percent * (@inside + @outside) }
 
-pub data Sighting { part: Part, is_seen: Bool }
+// A buried part would have been seen, but for the paint round it.
+pub type Outcome = seen | buried | missed
+
+pub data Sighting { part: Part, outcome: Outcome }
+
+pub fn Sighting.is_seen(self) -> Bool { @outcome == :seen }
 
 spec fn size_of(part: Part, outline: Outline) -> Int { cells_where(i => outline.cells[i] == part) }
 
@@ -66,13 +74,14 @@ spec fn paint_on(part: Part, painting: Painting, outline: Outline) -> Int {
   cells_where(i => painting.cells[i] and outline.cells[i] == part)
 }
 
+spec fn are_near(a: Int, b: Int) -> Bool {
+  -12 <= a % columns - b % columns <= 12 and -12 <= a / columns - b / columns <= 12
+}
+
 // A part's surround is the bare ground within 12 columns and 12 rows of any of its cells.
 spec fn is_in_surround(cell: Int, part: Part, outline: Outline) -> Bool {
-  outline.cells[cell] is none and any own in 0..cell_count {
-    outline.cells[own] == part
-      and -12 <= own % columns - cell % columns <= 12
-      and -12 <= own / columns - cell / columns <= 12
-  }
+  outline.cells[cell] is none
+    and any own in 0..cell_count { outline.cells[own] == part and are_near(own, cell) }
 }
 
 spec fn size_round(part: Part, outline: Outline) -> Int {
@@ -90,79 +99,145 @@ spec fn is_picked_out(part: Part, painting: Painting, outline: Outline) -> Bool 
 }
 
 // Two fifths of the part are painted, and three tenths of all the paint is on the figure.
-spec fn counts_as_seen(part: Part, painting: Painting, outline: Outline) -> Bool {
+spec fn is_hit(part: Part, painting: Painting, outline: Outline) -> Bool {
   inside = cells_where(i => painting.cells[i] and outline.cells[i] is not none)
   5 * paint_on(part, painting, outline) >= 2 * size_of(part, outline)
     and 10 * inside >= 3 * painting.cells.count(is_painted => is_painted)
 }
 
 // Judges each part that the figure has. A part is seen if enough of it is painted, by paint that
-// was aimed, so covering the whole clearing sees nothing.
+// was aimed and that picks it out, so neither a blanket nor a shapeless blob sees it.
 pub fn sightings(painting: Painting, outline: Outline) -> List<Sighting> {
   // Each part that the figure has is judged once, from the top down, and no other part is.
   claim result.map(it => it.part) == Part.all.filter(part => outline.cells.has(part))
-  claim every sighting in result {
-    sighting.is_seen == counts_as_seen(sighting.part, painting, outline)
+  claim every it in result {
+    it.is_seen()
+      == (is_hit(it.part, painting, outline) and is_picked_out(it.part, painting, outline))
   }
 
-  claim every sighting in result {
-    if sighting.is_seen { is_picked_out(sighting.part, painting, outline) }
+  claim every it in result {
+    (it.outcome == :missed) == not is_hit(it.part, painting, outline)
   }
 
-  claim if result.any(sighting => sighting.is_seen) { Score.of(painting, outline).is_aimed() }
+  claim if result.any(sighting => sighting.is_seen()) { Score.of(painting, outline).is_aimed() }
 
   is_aimed = Score.of(painting, outline).is_aimed()
-  Part.all
-    .filter(part => outline.cells.has(part))
-    .map(part => Sighting { part, is_seen: is_aimed and is_covered(part, painting, outline) })
+  Part.all.filter(part => outline.cells.has(part)).map(part => Sighting {
+    part,
+    outcome: if is_aimed { outcome_of(part, painting, outline) } else { :missed },
+  })
 }
 
-fn is_covered(part: Part, painting: Painting, outline: Outline) -> Bool {
-  claim result == (5 * paint_on(part, painting, outline) >= 2 * size_of(part, outline))
+fn outcome_of(part: Part, painting: Painting, outline: Outline) -> Outcome {
+  claim (result == :missed) == (5 * paint_on(part, painting, outline) < 2 * size_of(part, outline))
+  claim if result != :missed { (result == :seen) == is_picked_out(part, painting, outline) }
+
+  own = Cover.of(painting, outline.cells.map(it => it == part))
+  if 100 * own.painted < seen_percent * own.size { return :missed }
+
+  // The two shares are cross-multiplied, so that neither is rounded.
+  ground = Cover.of(painting, surround(part, outline))
+  if own.painted * ground.size >= 2 * ground.painted * own.size { :seen } else { :buried }
+}
+
+// How many cells a region has, and how many of them are painted.
+data Cover { size: Count, painted: Count }
+
+fn Cover.of(painting: Painting, region: [Bool]) -> Cover {
+  require region.size == cell_count
+  claim result.size == cells_where(i => region[i])
+  claim result.painted == cells_where(i => painting.cells[i] and region[i])
 
   var size = 0, painted = 0
   for cell in 0..cell_count {
-    if outline.cells[cell] != part { continue }
+    if not region[cell] { continue }
     size += 1
     if painting.cells[cell] { painted += 1 }
   }
 
-  100 * painted >= seen_percent * size
+  Cover { size, painted }
+}
+
+// Whether each cell is in the part's surround.
+fn surround(part: Part, outline: Outline) -> List<Bool> {
+  claim result.size == cell_count
+  claim every i in 0..cell_count { result[i] == is_in_surround(i, part, outline) }
+
+  var is_near = List.filled(cell_count, false)
+  for own in 0..cell_count {
+    invariant every i in 0..cell_count {
+      is_near[i] == any done in 0..own { outline.cells[done] == part and are_near(done, i) }
+    }
+
+    if outline.cells[own] == part { mark_near(edit is_near, own) }
+  }
+
+  List.filled_by(cell_count, i => is_near[i] and outline.cells[i] is none)
+}
+
+fn mark_near(edit is_near: [Bool], middle: Cell) {
+  require is_near.size == cell_count
+  claim every i in 0..cell_count { is_near[i] == ((old is_near)[i] or are_near(middle, i)) }
+
+  (x, y) = (column_of(middle), row_of(middle))
+  for row in y - surround_reach..=y + surround_reach {
+    invariant every i in 0..cell_count {
+      is_near[i] == ((old is_near)[i] or (are_near(middle, i) and i / columns < row))
+    }
+
+    for column in x - surround_reach..=x + surround_reach {
+      invariant every i in 0..cell_count {
+        is_near[i]
+          == ((old is_near)[i]
+            or (are_near(middle, i)
+              and (i / columns < row or (i / columns == row and i % columns < column))))
+      }
+
+      if cell_at(column, row) is some(cell) { is_near[cell] = true }
+    }
+  }
 }
 
 // Painting half of the clearing or more, let alone all of it, finds no figure and sees no part.
 pub proof fn blanket_never_wins(painting: Painting, outline: Outline) {
   require 2 * painting.cells.count(is_painted => is_painted) >= cell_count
   claim not Score.of(painting, outline).is_found()
-  claim not sightings(painting, outline).any(sighting => sighting.is_seen)
+  claim not sightings(painting, outline).any(sighting => sighting.is_seen())
 }
 
 pub proof fn exact_painting_is_perfect(painting: Painting, outline: Outline) {
   require every i in 0..cell_count { painting.cells[i] == (outline.cells[i] is not none) }
   claim Score.of(painting, outline).percent() == 100
-  claim sightings(painting, outline).all(sighting => sighting.is_seen)
+  claim sightings(painting, outline).all(sighting => sighting.is_seen())
 }
 
 // The results never credit a part that the paint didn't touch.
 pub proof fn untouched_part_is_unseen(painting: Painting, outline: Outline, part: Part) {
   require every i in 0..cell_count { not (painting.cells[i] and outline.cells[i] == part) }
-  claim not sightings(painting, outline).has(Sighting { part, is_seen: true })
+  claim not sightings(painting, outline).has(Sighting { part, outcome: :seen })
 }
 
 // Nor one that's lost in a blob, which has covered most of the ground beside it too.
 pub proof fn buried_part_is_unseen(painting: Painting, outline: Outline, part: Part) {
   require 2 * paint_round(part, painting, outline) > size_round(part, outline)
-  claim not sightings(painting, outline).any(it => it.part == part and it.is_seen)
+  claim not sightings(painting, outline).has(Sighting { part, outcome: :seen })
+
+  prove paint_on(part, painting, outline) <= size_of(part, outline)
+  prove if outline.cells.has(part) {
+    size_of(part, outline) > 0 and not is_picked_out(part, painting, outline)
+  }
 }
 
-// Nor do they call a part unseen that was painted all over, on a figure that was found.
+// On a figure that was found, they call a part that was painted all over seen, so long as no more
+// than half of its surround was painted too.
 pub proof fn painted_part_is_seen(painting: Painting, outline: Outline, part: Part) {
   require outline.cells.has(part) and Score.of(painting, outline).is_found()
+  require 2 * paint_round(part, painting, outline) <= size_round(part, outline)
   require every i in 0..cell_count {
     if outline.cells[i] == part { painting.cells[i] }
   }
 
-  claim sightings(painting, outline).has(Sighting { part, is_seen: true })
+  claim sightings(painting, outline).has(Sighting { part, outcome: :seen })
 
   prove paint_on(part, painting, outline) == size_of(part, outline)
   prove Part.all.filter(it => outline.cells.has(it)).has(part)

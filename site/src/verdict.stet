@@ -7,6 +7,7 @@ import ./score { Score, Sighting, passing_percent }
 
 pub view Verdict(entry: Entry) {
   live name = entry.walk.creature.label.lower_ascii()
+  live buried = entry.buried_parts().map(part => part.name)
 
   <hgroup role="status">
     <p class="eyebrow">"Figure {game.entries.size}"</p>
@@ -17,6 +18,9 @@ pub view Verdict(entry: Entry) {
   </hgroup>
   <Match score={entry.score}/>
   <Parts sightings={entry.sightings}/>
+  if not @buried.is_empty() {
+    <small class="buried">"Too much was painted round the {listed(@buried)}."</small>
+  }
   <div class="actions">
     <div class="side-by-side">
       <button on.click={game.replay()}><Icon name={icons.rotate_ccw}/>"Watch it again"</button>
@@ -43,6 +47,13 @@ fn outlook(outing: Outing, entry: Entry) -> Text {
   }
 }
 
+fn listed(names: [Str]) -> Text {
+  last = names.size - 1
+  if last == 0 { names[0] } else { "{names[..last].join(", ")} and {names[last]}" }
+}
+
+expect listed(["legs"]) == "legs" and listed(["head", "neck", "legs"]) == "head, neck and legs"
+
 view Match(score: Score) {
   <div class="match" class.found={score.is_found()}>
     <p><strong>"{score.percent()}%"</strong>" match"</p>
@@ -64,11 +75,11 @@ view Match(score: Score) {
 view Parts(sightings: [Sighting]) {
   <ul class="parts" aria-label="Body parts">
     for sighting in sightings key sighting.part {
-      <li class.unseen={not sighting.is_seen}>
-        <Icon name={if sighting.is_seen { icons.eye } else { icons.eye_off }}/>
+      <li class.unseen={not sighting.is_seen()}>
+        <Icon name={if sighting.is_seen() { icons.eye } else { icons.eye_off }}/>
         {sighting.part.label}
         <span class="sr-only">
-          if sighting.is_seen { " seen" } else { " unseen" }
+          if sighting.is_seen() { " seen" } else { " unseen" }
         </span>
       </li>
     }
