@@ -27,3 +27,18 @@ test "the game goes on when the best can't be saved" {
   play_outing(tab, "++")
   expect tab.texts(css(".threshold strong")) == ["100%"]
 }
+
+test "a linked forest sets no best" {
+  set_time_limit(2m)
+  tab = enter_forest()
+  play_outing(tab, "++")
+  expect tab.texts(css(".threshold strong")) == ["100%"]
+  expect tab.count(css(".best")) == 0 and tab.stored(:local, "best") is none
+}
+
+test "going in again takes the forest out of the address" {
+  tab = enter_forest()
+  play_outing(tab, "-")
+  tab.click("Go in again")
+  expect tab.address() == "/"
+}
