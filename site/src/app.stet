@@ -1,3 +1,4 @@
+import ./best
 import ./game
 import ./invite { BrowserCopier, Copier }
 import ./journal { Entry }
@@ -24,6 +25,10 @@ claim before Outing.record(outing, is_found) {
     entry.level == outing.level() and entry.score.is_found() == is_found
   }
 }
+
+// Only an outing of fresh figures can change the best.
+claim before best.note(_) { game.origin.is_fresh }
+claim never uses Storage.set except [best.note]
 
 with Seeds = RandomSeeds {}
 with Copier = BrowserCopier {}

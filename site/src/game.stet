@@ -4,8 +4,8 @@ import ./best
 import ./easel
 import ./forest
 import ./journal { Entry }
+import ./origin { Origin }
 import ./outing { Attempt, Outing, share_at }
-import ./seeds { Seeds }
 import ./trail
 
 pub type Phase = welcome | watching | painting | revealed | results
@@ -13,13 +13,11 @@ pub type Phase = welcome | watching | painting | revealed | results
 pub var phase = Phase.welcome
 pub var outing = Outing()
 pub var entries = List<Entry>()
-
-// Picks the figures. A link can name one, so that two people meet the same figures.
-pub var seed = router.query("forest")?.to_int() else Seeds.fresh()
+pub var origin = Origin.of_link(router.query("forest"))
 
 // The player paints the figure that will be scored, and its flecks have gone all the way.
 tested claim if @phase == :painting {
-  forest.walk == trail.walk_for(@seed, @entries.size) and forest.tick == forest.walk.ticks
+  forest.walk == trail.walk_for(@origin.seed, @entries.size) and forest.tick == forest.walk.ticks
 }
 
 // The ladder and the results tell of the same figures, with the same verdicts.
@@ -28,7 +26,7 @@ tested claim @outing.attempts
 
 pub fn begin() {
   // The player has seen where this forest's figures stop, so a second outing gets new ones.
-  if @phase == :results { @seed = Seeds.fresh() }
+  if @phase == :results { @origin = Origin.fresh() }
   @outing = Outing()
   @entries = []
   next_figure()
@@ -37,7 +35,7 @@ pub fn begin() {
 fn next_figure() {
   replay.stop()
   easel.reset()
-  forest.place(trail.walk_for(@seed, @entries.size))
+  forest.place(trail.walk_for(@origin.seed, @entries.size))
   @phase = :watching
 }
 

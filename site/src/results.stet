@@ -39,7 +39,7 @@ view Threshold(outing: Outing) {
       <button class="primary" on.click={if event.click_count < 2 { game.begin() }}>
         "Go in again"
       </button>
-      <Invite seed={game.seed}/>
+      <Invite seed={game.origin.seed}/>
     </div>
   </section>
 }
