@@ -1,44 +1,85 @@
-import test_tabs { css, open_tab }
-import ./helpers { enter_forest, go_on, play_figure, play_outing }
+import test_tabs { BrowserTab, css, open_tab }
+import ./frames { KnownSeeds, known_seed }
+import ./helpers { enter_at, enter_forest, go_on, play_figure, play_outing }
+import ./seeds { Seeds }
 
-with test_tabs
+// So fresh figures are those of `known_seed`, which aren't the link's.
+with test_tabs, Seeds = KnownSeeds {}
+
+fn says_linked(tab: BrowserTab) -> Bool {
+  tab.is_visible("A linked forest doesn't count toward your best.")
+}
 
 test "a cleared level is remembered, even if the outing is abandoned" {
-  tab = enter_forest()
-  play_figure(tab, 0, true)
+  set_time_limit(2m)
+  tab = enter_at("/")
+  play_figure(tab, 0, true, seed: known_seed)
   expect open_tab("/").count(css(".best")) == 0
   go_on(tab)
-  play_figure(tab, 1, true)
+  play_figure(tab, 1, true, seed: known_seed)
   tab.reload()
   expect tab.texts(css(".best")) == ["Your best so far is 100% shared motion."]
 }
 
 test "a worse outing doesn't replace the best, even one that another tab has just saved" {
-  tab = enter_forest()
+  set_time_limit(2m)
+  tab = enter_at("/")
   tab.store(:local, "best", `{"least_share":35}`)
-  play_outing(tab, "++")
+  play_outing(tab, "++", seed: known_seed)
   expect tab.texts(css(".threshold strong")) == ["100%"]
   expect tab.texts(css(".best")) == ["Your best so far is 35%."]
 }
 
 test "the game goes on when the best can't be saved" {
-  tab = enter_forest()
+  set_time_limit(2m)
+  tab = enter_at("/")
   tab.set_storage_full(true)
-  play_outing(tab, "++")
+  play_outing(tab, "++", seed: known_seed)
   expect tab.texts(css(".threshold strong")) == ["100%"]
 }
 
-test "a linked forest sets no best" {
+test "a linked forest sets no best, and the fresh figures after it do" {
   set_time_limit(2m)
   tab = enter_forest()
   play_outing(tab, "++")
-  expect tab.texts(css(".threshold strong")) == ["100%"]
+  expect tab.texts(css(".threshold strong")) == ["100%"] and says_linked(tab)
   expect tab.count(css(".best")) == 0 and tab.stored(:local, "best") is none
-}
 
-test "going in again takes the forest out of the address" {
-  tab = enter_forest()
-  play_outing(tab, "-")
   tab.click("Go in again")
   expect tab.address() == "/"
+  play_outing(tab, "++", seed: known_seed)
+  expect tab.texts(css(".best")) == ["Your best so far is 100%."] and not says_linked(tab)
+}
+
+test "a linked forest doesn't better a saved best" {
+  set_time_limit(2m)
+  tab = enter_forest()
+  tab.store(:local, "best", `{"least_share":100}`)
+  play_outing(tab, "++++")
+  expect tab.texts(css(".threshold strong")) == ["70%"] and says_linked(tab)
+  expect tab.texts(css(".best")) == ["Your best so far is 100%."]
+  expect tab.stored(:local, "best") == `{"least_share":100}`
+}
+
+test "a link that names no forest gets fresh figures, which count" {
+  set_time_limit(2m)
+  tab = enter_at("/?forest=oak")
+  play_outing(tab, "++", seed: known_seed)
+  expect tab.texts(css(".best")) == ["Your best so far is 100%."] and not says_linked(tab)
+}
+
+test "a reload keeps the link until going in again, which takes just the forest out of the address" {
+  set_time_limit(2m)
+  tab = enter_at("/?forest=7&from=ann&forest=8#top")
+  tab.reload()
+  tab.click("Enter the forest")
+  play_outing(tab, "-")
+  expect says_linked(tab)
+
+  tab.click("Go in again")
+  expect tab.address() == "/?from=ann#top"
+  tab.reload()
+  tab.click("Enter the forest")
+  play_outing(tab, "+", seed: known_seed)
+  expect tab.texts(css(".notes h3")) == ["Stag, found"] and not says_linked(tab)
 }

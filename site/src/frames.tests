@@ -9,7 +9,7 @@ import ./outing { Share }
 import ./seeds { Seeds }
 import ./walk { Walk }
 
-const known_seed = 5
+pub const known_seed = 5
 
 // With this, a page's carpet starts as `first_carpet`, and each walk goes through `frames_of`.
 pub data KnownSeeds {}

@@ -3,6 +3,7 @@ import router
 import ./best
 import ./easel
 import ./forest
+import ./invite
 import ./journal { Entry }
 import ./origin { Origin }
 import ./outing { Attempt, Outing, share_at }
@@ -26,7 +27,11 @@ tested claim @outing.attempts
 
 pub fn begin() {
   // The player has seen where this forest's figures stop, so a second outing gets new ones.
-  if @phase == :results { @origin = Origin.fresh() }
+  if @phase == :results {
+    @origin = Origin.fresh()
+    invite.drop_from_address()
+  }
+
   @outing = Outing()
   @entries = []
   next_figure()
@@ -58,7 +63,7 @@ pub action reveal_figure() {
   entry = Entry(forest.walk, @outing.level(), easel.painting)
   @outing.record(entry.score.is_found())
   @entries.push(entry)
-  if @outing.least_share() is some(share) { best.note(share) }
+  if @origin.is_fresh and @outing.least_share() is some(share) { best.note(share) }
   @phase = :revealed
   await sleep(500ms)
 }

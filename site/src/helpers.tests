@@ -7,7 +7,7 @@ import ./parts { Part }
 import ./trail
 import ./walk { Walk }
 
-const seed = 7
+const linked_seed = 7
 
 // Where the middle of a cell is, in pixels from the corner of the clearing.
 pub fn pixel_of(tab: BrowserTab, cell: Cell) -> (F64, F64) {
@@ -27,10 +27,10 @@ pub fn moss_at(tab: BrowserTab, cells: [Cell]) -> List<TestColor> {
   })
 }
 
-// A figure in the forest that `enter_forest` opens. They're numbered from 0.
-pub fn walk_of_figure(number: Size) -> Walk { trail.walk_for(seed, number) }
+// A figure, by default in the forest that `enter_forest` opens. They're numbered from 0.
+pub fn walk_of_figure(number: Size, seed: Int = linked_seed) -> Walk { trail.walk_for(seed, number) }
 
-pub fn figure(number: Size) -> Outline { walk_of_figure(number).final_outline() }
+pub fn figure(number: Size, seed: Int = linked_seed) -> Outline { walk_of_figure(number, seed: seed).final_outline() }
 
 pub fn cells_of(outline: Outline, part: Part) -> List<Cell> {
   List.filled_by(outline.cells.size, cell => Cell(cell)).filter(cell => outline.cells[cell] == part)
@@ -38,8 +38,10 @@ pub fn cells_of(outline: Outline, part: Part) -> List<Cell> {
 
 pub fn cell(column: Int, row: Int) -> Cell { row * columns + column }
 
-pub fn enter_forest() -> BrowserTab {
-  tab = open_tab("/?forest={seed}")
+pub fn enter_forest() -> BrowserTab { enter_at("/?forest={linked_seed}") }
+
+pub fn enter_at(address: Str) -> BrowserTab {
+  tab = open_tab(address)
 
   // One frame to a tick plays a walk at its usual pace, with less work.
   tab.set_frame_rate(20)
@@ -98,10 +100,10 @@ pub fn go_on(tab: BrowserTab, label: Str = "Next figure") {
 }
 
 // Plays one figure, which is found by painting its trunk or else given up.
-pub fn play_figure(tab: BrowserTab, number: Size, finds: Bool) {
+pub fn play_figure(tab: BrowserTab, number: Size, finds: Bool, seed: Int = linked_seed) {
   wait_for_stop(tab)
   if finds {
-    paint_parts(tab, figure(number), [:head, :body])
+    paint_parts(tab, figure(number, seed: seed), [:head, :body])
     tab.click("Reveal")
   } else {
     tab.click("I saw nothing")
@@ -109,10 +111,10 @@ pub fn play_figure(tab: BrowserTab, number: Size, finds: Bool) {
 }
 
 // Plays from the first figure to the results. In `plan`, "+" is a find and "-" is a miss.
-pub fn play_outing(tab: BrowserTab, plan: Str) {
+pub fn play_outing(tab: BrowserTab, plan: Str, seed: Int = linked_seed) {
   for number in 0..plan.size {
     if number > 0 { go_on(tab) }
-    play_figure(tab, number, plan[number] == '+')
+    play_figure(tab, number, plan[number] == '+', seed: seed)
   }
 
   go_on(tab, label: if tab.is_visible("Finish here") { "Finish here" } else { "See your results" })

@@ -17,6 +17,13 @@ pub BrowserCopier is Copier {
   }
 }
 
+// Takes the forest out of the address, so that neither a reload nor Back brings its figures again.
+pub fn drop_from_address() {
+  address = URL(window.location.href)
+  address.search_params.delete("forest")
+  window.history.replace_state(window.history.state, "", address)
+}
+
 type Stage = offered | copied | refused
 
 pub view Invite(seed: Int) {

@@ -31,6 +31,9 @@ view Threshold(outing: Outing) {
         "That takes two finds in a row. Try painting the body first, before its place fades from memory."
       </p>
     }
+    if not game.origin.is_fresh {
+      <small class="linked">"A linked forest doesn't count toward your best."</small>
+    }
     if best.least_share is some(share) {
       <small class="best">"Your best so far is {share}%."</small>
     }
