@@ -1,0 +1,202 @@
+"""Plays the built site in Chromium, for what a page test hasn't got: a pen, and the window's pixels."""
+
+import contextlib
+import functools
+import http.server
+import json
+import os
+import select
+import shutil
+import signal
+import subprocess
+import tempfile
+import threading
+import time
+
+COLUMNS, ROWS = 192, 128
+PATIENCE_SECONDS = 120
+
+
+class QuietHandler(http.server.SimpleHTTPRequestHandler):
+    def log_message(self, *_):
+        pass
+
+
+@contextlib.contextmanager
+def open_tab():
+    """Serves the site that `stet test --scripts` has built, and gives a blank tab."""
+    handler = functools.partial(QuietHandler, directory=os.environ["SITE"])
+    server = http.server.ThreadingHTTPServer(("127.0.0.1", 0), handler)
+    threading.Thread(target=server.serve_forever, daemon=True).start()
+    with tempfile.TemporaryDirectory(ignore_cleanup_errors=True) as profile:
+        browser = start_browser(profile)
+        try:
+            yield Tab(browser, f"http://127.0.0.1:{server.server_port}")
+        finally:
+            os.killpg(browser.pid, signal.SIGKILL)
+            browser.wait()
+
+
+def start_browser(profile):
+    names = [os.environ.get("CHROME"), os.environ.get("CHROME_PATH"), "chromium", "google-chrome"]
+    program = next((name for name in names if name and shutil.which(name)), None)
+    assert program, "Chromium isn't on PATH, and CHROME_PATH doesn't name it"
+    flags = ["--headless", "--remote-debugging-pipe", f"--user-data-dir={profile}"]
+    flags += ["--disable-background-networking", "--force-color-profile=srgb"]
+    if os.environ.get("STET_NO_BROWSER_SANDBOX"):
+        flags.append("--no-sandbox")
+
+    # Chromium takes its commands on descriptor 3, and answers on 4.
+    return subprocess.Popen(
+        ["sh", "-c", 'exec "$@" 3<&0 4>&1 </dev/null >/dev/null 2>&1', "sh", program, *flags],
+        stdin=subprocess.PIPE,
+        stdout=subprocess.PIPE,
+        start_new_session=True,
+    )
+
+
+class Tab:
+    def __init__(self, browser, site):
+        self.browser, self.site = browser, site
+        self.unread, self.sent, self.session = b"", 0, {}
+        target = self.send("Target.createTarget", url="about:blank")
+        self.session = self.send("Target.attachToTarget", flatten=True, **target)
+        self.resize(1280, 800)
+
+    def send(self, method, **params):
+        self.sent += 1
+        command = {"id": self.sent, "method": method, "params": params, **self.session}
+        self.browser.stdin.write(json.dumps(command).encode() + b"\0")
+        self.browser.stdin.flush()
+        while (answer := self.receive()).get("id") != self.sent:
+            pass
+        assert "error" not in answer, f"{method}: {answer['error']}"
+        return answer["result"]
+
+    def receive(self):
+        while b"\0" not in self.unread:
+            assert select.select([self.browser.stdout], [], [], PATIENCE_SECONDS)[0], "Chromium hung"
+            more = os.read(self.browser.stdout.fileno(), 1 << 20)
+            assert more, "Chromium has quit"
+            self.unread += more
+        message, self.unread = self.unread.split(b"\0", 1)
+        return json.loads(message)
+
+    def call(self, function, *arguments):
+        """Calls a JavaScript function in the page, and waits for its result."""
+        expression = f"({function})(...{json.dumps(arguments)})"
+        answer = self.send(
+            "Runtime.evaluate", expression=expression, awaitPromise=True, returnByValue=True
+        )
+        assert "exceptionDetails" not in answer, answer["exceptionDetails"]
+        return answer["result"].get("value")
+
+    def settle(self):
+        """Waits until the page has heard the last input, and drawn what came of it."""
+        self.call("async () => { for (const _ of [1, 2]) await new Promise(requestAnimationFrame) }")
+
+    def resize(self, width, height, pixel_ratio=1):
+        self.send(
+            "Emulation.setDeviceMetricsOverride",
+            width=width,
+            height=height,
+            deviceScaleFactor=pixel_ratio,
+            mobile=False,
+        )
+
+    def wait_for(self, words):
+        deadline = time.monotonic() + PATIENCE_SECONDS
+        while not self.call("words => document.body?.innerText.includes(words)", words):
+            assert time.monotonic() < deadline, f"the page never said {words!r}"
+            time.sleep(0.05)
+
+    def button(self, label):
+        return f"[...document.querySelectorAll('button')].find(it => it.innerText.trim() == {label!r})"
+
+    def click(self, label):
+        self.call(f"() => {self.button(label)}.click()")
+        self.settle()
+
+    def is_disabled(self, label):
+        return self.call(f"() => {self.button(label)}.disabled")
+
+    def box(self, element):
+        return self.call(f"() => {element}.getBoundingClientRect().toJSON()")
+
+    def enter_forest(self):
+        self.send("Page.navigate", url=f"{self.site}/?forest=7")
+        self.wait_for("Enter the forest")
+        self.click("Enter the forest")
+
+    def place_of(self, cell):
+        """Where in the window a pointer goes to paint this (column, row)."""
+        box = self.box("document.querySelector('#surface')")
+        return {
+            "x": box["x"] + (cell[0] + 0.5) * box["width"] / COLUMNS,
+            "y": box["y"] + (cell[1] + 0.5) * box["height"] / ROWS,
+        }
+
+
+class Mouse:
+    kind = "mouse"
+
+    def __init__(self, tab):
+        self.tab, self.place, self.is_down = tab, None, False
+
+    def report(self, event, button="left"):
+        self.tab.send(
+            "Input.dispatchMouseEvent",
+            type=event,
+            pointerType=self.kind,
+            button=button,
+            buttons=int(self.is_down),
+            clickCount=1,
+            **self.place,
+        )
+        self.tab.settle()
+
+    def move(self, cell):
+        self.place = self.tab.place_of(cell)
+        self.report("mouseMoved", "left" if self.is_down else "none")
+
+    def land(self, cell):
+        self.place, self.is_down = self.tab.place_of(cell), True
+        self.report("mousePressed")
+
+    def lift(self):
+        self.is_down = False
+        self.report("mouseReleased")
+
+
+class Pen(Mouse):
+    kind = "pen"
+
+
+class Finger:
+    def __init__(self, tab):
+        self.tab = tab
+
+    def report(self, event, points):
+        self.tab.send("Input.dispatchTouchEvent", type=event, touchPoints=points)
+        self.tab.settle()
+
+    def move(self, cell):
+        self.report("touchMove", [self.tab.place_of(cell)])
+
+    def land(self, cell):
+        self.report("touchStart", [self.tab.place_of(cell)])
+
+    def lift(self):
+        self.report("touchEnd", [])
+
+
+def drag(hand, *cells):
+    """Leaves the hand down at the last cell."""
+    hand.land(cells[0])
+    for cell in cells[1:]:
+        hand.move(cell)
+
+
+def stroke(hand, *cells):
+    drag(hand, *cells)
+    hand.lift()
