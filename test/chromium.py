@@ -153,7 +153,6 @@ class Mouse:
             clickCount=1,
             **self.place,
         )
-        self.tab.settle()
 
     def move(self, cell):
         self.place = self.tab.place_of(cell)
@@ -162,6 +161,13 @@ class Mouse:
     def land(self, cell):
         self.place, self.is_down = self.tab.place_of(cell), True
         self.report("mousePressed")
+
+    def tap(self, label):
+        box = self.tab.box(self.tab.button(label))
+        self.place = {"x": box["x"] + box["width"] / 2, "y": box["y"] + box["height"] / 2}
+        self.is_down = True
+        self.report("mousePressed")
+        self.lift()
 
     def lift(self):
         self.is_down = False
@@ -178,7 +184,6 @@ class Finger:
 
     def report(self, event, points):
         self.tab.send("Input.dispatchTouchEvent", type=event, touchPoints=points)
-        self.tab.settle()
 
     def move(self, cell):
         self.report("touchMove", [self.tab.place_of(cell)])
@@ -188,6 +193,29 @@ class Finger:
 
     def lift(self):
         self.report("touchEnd", [])
+
+
+class Keyboard:
+    """Holds Space wherever the brush is, and steps it three cells at a time to the right."""
+
+    def __init__(self, tab):
+        self.tab, self.column = tab, 0
+
+    def report(self, event, key):
+        self.tab.send("Input.dispatchKeyEvent", type=event, key=key)
+
+    def move(self, cell):
+        for _ in range(self.column, cell[0], 3):
+            self.report("keyDown", "ArrowRight")
+            self.report("keyUp", "ArrowRight")
+        self.column = cell[0]
+
+    def land(self, cell):
+        self.column = cell[0]
+        self.report("keyDown", " ")
+
+    def lift(self):
+        self.report("keyUp", " ")
 
 
 def drag(hand, *cells):

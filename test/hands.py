@@ -1,7 +1,9 @@
 #!/usr/bin/env python3
-"""Tries a real pen, finger and mouse together on the built site."""
+"""Tries a real pen, finger, mouse and keyboard together on the built site."""
 
-from chromium import COLUMNS, ROWS, Finger, Mouse, Pen, drag, open_tab, stroke
+import itertools
+
+from chromium import COLUMNS, ROWS, Finger, Keyboard, Mouse, Pen, drag, open_tab, stroke
 
 PAINTED_CELLS = """(columns, rows) => {
   const canvas = document.querySelector("#marks"), size = canvas.width / columns
@@ -12,17 +14,33 @@ PAINTED_CELLS = """(columns, rows) => {
 
 
 def painting(tab):
+    tab.settle()
     return {tuple(cell) for cell in tab.call(PAINTED_CELLS, COLUMNS, ROWS)}
 
 
 def undo_all(tab):
     """Returns how many steps that took."""
+    tab.settle()
     steps = 0
     while not tab.is_disabled("Undo"):
         tab.click("Undo")
         steps += 1
     assert not painting(tab)
     return steps
+
+
+def brush(tab):
+    tab.settle()
+    return tab.call("() => document.querySelector('.brush')?.outerHTML")
+
+
+def prepare(tab, tool, start):
+    """Starts over with some paint to rub out or to spare, and the keyboard's brush at `start`."""
+    undo_all(tab)
+    tab.click("Brush")
+    stroke(Mouse(tab), (30, 10), (30, 110), (130, 10))
+    tab.click(tool)
+    Mouse(tab).move(start)
 
 
 def a_pen_takes_the_brush_from_a_palm(tab):
@@ -41,7 +59,57 @@ def a_pen_takes_the_brush_from_a_palm(tab):
     assert (80, 100) in painting(tab) and undo_all(tab) == 1
 
 
+PATHS = [[(20, 100), (50, 100), (50, 70), (80, 70)], [(110, 20), (140, 20), (140, 50), (170, 50)]]
+
+
+def two_hands_leave_one_stroke(tab, tool, kinds):
+    """The first to land keeps the brush, unless it's a finger and a pen follows. Whichever lifts
+    first, the painting, the brush and the steps to undo are as if the winner had been alone."""
+    winner = 1 if kinds == (Finger, Pen) else 0
+    prepare(tab, tool, PATHS[0][0])
+    before = painting(tab)
+    stroke(kinds[winner](tab), *PATHS[winner])
+    alone = painting(tab)
+    assert alone != before
+
+    for order in [(0, 1), (1, 0)]:
+        case = f"{tool}: {kinds[0].__name__} then {kinds[1].__name__}, lifting in the order {order}"
+        prepare(tab, tool, PATHS[0][0])
+        hands = [kind(tab) for kind in kinds]
+        for i in [0, 1]:
+            drag(hands[i], *PATHS[i][:3])
+        for i in order:
+            place = brush(tab)
+            hands[i].move(PATHS[i][3])
+            if kinds == (Finger, Pen) and i != winner:
+                assert brush(tab) == place, f"{case}: the palm moved the brush"
+            hands[i].lift()
+        assert painting(tab) == alone, case
+        assert undo_all(tab) == 2, case
+
+
+def a_pen_on_a_button_takes_back_the_palm_too(tab, label):
+    prepare(tab, "Brush", PATHS[0][0])
+    before = painting(tab)
+    palm = Finger(tab)
+    drag(palm, *PATHS[0][:3])
+    Pen(tab).tap(label)
+    palm.move(PATHS[0][3])
+    palm.lift()
+    tab.settle()
+    if label == "Reveal":
+        counts = tab.call("() => [...document.querySelectorAll('.cells dd')].map(it => it.innerText)")
+        assert sum(int(count.replace(",", "")) for count in counts[:2]) == len(before), label
+    else:
+        assert painting(tab) == before, label
+
+
 with open_tab() as tab:
     tab.enter_forest()
     tab.wait_for("It has stopped.")
     a_pen_takes_the_brush_from_a_palm(tab)
+    for kinds in itertools.permutations([Keyboard, Mouse, Finger, Pen], 2):
+        for tool in ["Brush", "Outline", "Eraser"] if set(kinds) == {Finger, Pen} else ["Brush"]:
+            two_hands_leave_one_stroke(tab, tool, kinds)
+    for label in ["Eraser", "Reveal"]:
+        a_pen_on_a_button_takes_back_the_palm_too(tab, label)
