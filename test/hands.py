@@ -94,14 +94,14 @@ def a_pen_on_a_button_takes_back_the_palm_too(tab, label):
     palm = Finger(tab)
     drag(palm, *PATHS[0][:3])
     Pen(tab).tap(label)
-    palm.move(PATHS[0][3])
-    palm.lift()
-    tab.settle()
     if label == "Reveal":
+        tab.wait_for("Cells painted inside")
         counts = tab.call("() => [...document.querySelectorAll('.cells dd')].map(it => it.innerText)")
         assert sum(int(count.replace(",", "")) for count in counts[:2]) == len(before), label
     else:
+        palm.move(PATHS[0][3])
         assert painting(tab) == before, label
+    palm.lift()
 
 
 with open_tab() as tab:

@@ -12,8 +12,11 @@ pub table Tool | label: Str | hint: Str {
 pub const smallest_radius = 2
 pub const largest_radius = 12
 
+// What can make a stroke. The numbers are the browser's.
+pub type Pointer = keyboard | mouse(Int) | finger(Int) | pen(Int)
+
 // A pointer that's down, and the points that it has painted through.
-data Gesture { pointer: Int, before: Painting, points: List<Point> = [] }
+data Gesture { pointer: Pointer, before: Painting, points: List<Point> = [] }
 
 pub var painting = Painting()
 pub var tool = Tool.brush
@@ -27,6 +30,9 @@ pub var cursor: Point? = none
 
 var gesture: Gesture? = none
 var history = History<Painting>.new(max_steps: 50)
+
+// The fingers that a pen has interrupted. Each does nothing more until it has lifted and lands again.
+var palms = Set<Pointer>()
 
 pub live reach = if @tool == :lasso { 1.0 } else { F64(@radius) }
 pub live can_undo = @history.can_undo()
@@ -55,15 +61,17 @@ pub fn choose(next: Tool) {
 pub fn resize(next: Int) { @radius = next.clamp(smallest_radius, largest_radius) }
 
 // A press that comes just before the figure stops is kept, and starts to paint once it has.
-pub fn press(pointer: Int, point: Point) {
-  if is_busy_for(pointer) { return }
+pub fn press(pointer: Pointer, point: Point) {
+  _ = @palms.swap_remove(pointer)
+  if pointer is :pen(_) { take_back_palm() }
+  if is_ignored(pointer) { return }
   end_stroke()
   @gesture = Gesture { pointer, before: @painting }
   move(pointer, point)
 }
 
-pub fn move(pointer: Int, point: Point) {
-  if is_busy_for(pointer) { return }
+pub fn move(pointer: Pointer, point: Point) {
+  if is_ignored(pointer) { return }
   @cursor = point
   if @is_open and edit @gesture is some(held) {
     from = held.points.last() else point
@@ -73,21 +81,30 @@ pub fn move(pointer: Int, point: Point) {
   }
 }
 
-pub fn lift(pointer: Int) {
-  if not is_busy_for(pointer) { end_stroke() }
+pub fn lift(pointer: Pointer) {
+  if not is_ignored(pointer) { end_stroke() }
 }
 
 // The browser has taken the pointer for something else, so the stroke wasn't meant.
-pub fn cancel(pointer: Int) {
-  if not is_busy_for(pointer) and @gesture.take() is some(held) { @painting = held.before }
+pub fn cancel(pointer: Pointer) {
+  if not is_ignored(pointer) and @gesture.take() is some(held) { @painting = held.before }
 }
 
-pub fn leave(pointer: Int) {
-  if not is_busy_for(pointer) { @cursor = none }
+// A pen has landed, so a finger that's making a stroke is only a resting palm.
+pub fn take_back_palm() {
+  :finger(id) = @gesture?.pointer else return
+  cancel(:finger(id))
+  @palms.add(:finger(id))
+}
+
+pub fn leave(pointer: Pointer) {
+  if not is_ignored(pointer) { @cursor = none }
 }
 
 // Only one pointer paints at a time, so a palm or a second finger that joins it does nothing.
-fn is_busy_for(pointer: Int) -> Bool { @gesture is some(held) and held.pointer != pointer }
+fn is_ignored(pointer: Pointer) -> Bool {
+  @palms.has(pointer) or (@gesture is some(held) and held.pointer != pointer)
+}
 
 fn end_stroke() {
   held = @gesture.take() else return

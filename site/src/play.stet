@@ -21,7 +21,8 @@ pub view Play() {
     <Clearing marks={@marks}>
       if @revealed is none { <Surface/> }
     </Clearing>
-    <section class="panel">
+    // A button ends the stroke that's being made, which mustn't keep a palm's paint.
+    <section class="panel" on.pointerdown={if event.pen { easel.take_back_palm() }}>
       if @revealed is some(entry) { <Verdict entry={entry}/> } else { <Prompt/> }
     </section>
   </main>

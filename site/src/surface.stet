@@ -1,5 +1,5 @@
 // The layer over the clearing that takes the player's strokes, and shows the brush.
-import ./easel
+import ./easel { Pointer }
 import ./game
 import ./grid { columns, rows }
 import ./shapes { Point }
@@ -8,8 +8,16 @@ fn point_of(event: PointerEvent) -> Point {
   Point { x: event.x * F64(columns) / event.width, y: event.y * F64(rows) / event.height }
 }
 
-// The keyboard paints as if it were one more pointer, with a number that no real one has.
-const keyboard = -2
+fn pointer_of(event: PointerEvent) -> Pointer {
+  if event.pen {
+    :pen(event.id)
+  } else if event.touch {
+    :finger(event.id)
+  } else {
+    :mouse(event.id)
+  }
+}
+
 const cells_per_key = 3.0
 
 fn brush_point() -> Point {
@@ -20,7 +28,7 @@ fn nudge(across: F64, down: F64) {
   from = brush_point()
   x = (from.x + across * cells_per_key).clamp(0.0, F64(columns))
   y = (from.y + down * cells_per_key).clamp(0.0, F64(rows))
-  easel.move(keyboard, Point { x, y })
+  easel.move(:keyboard, Point { x, y })
 }
 
 fn hear(event: KeyEvent) {
@@ -30,7 +38,7 @@ fn hear(event: KeyEvent) {
     "ArrowRight" => nudge(1, 0)
     "ArrowUp" => nudge(0, -1)
     "ArrowDown" => nudge(0, 1)
-    " " => if not event.repeat { easel.press(keyboard, brush_point()) }
+    " " => if not event.repeat { easel.press(:keyboard, brush_point()) }
 
     // Giving up costs a lantern, so that takes the button.
     "Enter" => if not easel.painting.is_blank() { game.reveal_figure() }
@@ -48,14 +56,14 @@ pub view Surface() {
     tabindex="0"
     autofocus
     on.keydown={hear(event)}
-    on.keyup={if event.key == " " { easel.lift(keyboard) }}
-    on.blur={easel.lift(keyboard)}
+    on.keyup={if event.key == " " { easel.lift(:keyboard) }}
+    on.blur={easel.lift(:keyboard)}
     class.open={easel.is_open}
-    on.pointerdown={if event.button == 0 { easel.press(event.id, point_of(event)) }}
-    on.pointermove={easel.move(event.id, point_of(event))}
-    on.pointerup={easel.lift(event.id)}
-    on.pointercancel={easel.cancel(event.id)}
-    on.pointerleave={easel.leave(event.id)}
+    on.pointerdown={if event.button == 0 { easel.press(pointer_of(event), point_of(event)) }}
+    on.pointermove={easel.move(pointer_of(event), point_of(event))}
+    on.pointerup={easel.lift(pointer_of(event))}
+    on.pointercancel={easel.cancel(pointer_of(event))}
+    on.pointerleave={easel.leave(pointer_of(event))}
   >
     <svg viewBox="0 0 {columns} {rows}" aria-hidden="true">
       if easel.is_open and easel.cursor is some(cursor) {
