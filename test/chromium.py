@@ -162,6 +162,13 @@ class Mouse:
         self.place, self.is_down = self.tab.place_of(cell), True
         self.report("mousePressed")
 
+    def open_menu(self):
+        """Adds the right button. The menu takes both releases, so the page hears of neither."""
+        self.tab.send(
+            "Input.dispatchMouseEvent", type="mousePressed", button="right", buttons=3, **self.place
+        )
+        self.is_down = False
+
     def tap(self, label):
         box = self.tab.box(self.tab.button(label))
         self.place = {"x": box["x"] + box["width"] / 2, "y": box["y"] + box["height"] / 2}

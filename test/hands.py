@@ -59,6 +59,19 @@ def a_pen_takes_the_brush_from_a_palm(tab):
     assert (80, 100) in painting(tab) and undo_all(tab) == 1
 
 
+def a_menu_ends_the_mouses_stroke(tab):
+    mouse = Mouse(tab)
+    drag(mouse, (20, 20), (40, 20))
+    mouse.open_menu()
+    mouse.move((80, 20))
+    painted = painting(tab)
+    assert (30, 20) in painted and (70, 20) not in painted, "the brush stuck"
+    assert undo_all(tab) == 1
+
+    stroke(mouse, (70, 20))
+    assert (70, 20) in painting(tab) and undo_all(tab) == 1
+
+
 PATHS = [[(20, 100), (50, 100), (50, 70), (80, 70)], [(110, 20), (140, 20), (140, 50), (170, 50)]]
 
 
@@ -108,6 +121,7 @@ with open_tab() as tab:
     tab.enter_forest()
     tab.wait_for("It has stopped.")
     a_pen_takes_the_brush_from_a_palm(tab)
+    a_menu_ends_the_mouses_stroke(tab)
     for kinds in itertools.permutations([Keyboard, Mouse, Finger, Pen], 2):
         for tool in ["Brush", "Outline", "Eraser"] if set(kinds) == {Finger, Pen} else ["Brush"]:
             two_hands_leave_one_stroke(tab, tool, kinds)
