@@ -104,11 +104,14 @@ class Tab:
             mobile=False,
         )
 
-    def wait_for(self, words):
+    def wait_until(self, condition, *arguments):
         deadline = time.monotonic() + PATIENCE_SECONDS
-        while not self.call("words => document.body?.innerText.includes(words)", words):
-            assert time.monotonic() < deadline, f"the page never said {words!r}"
+        while not self.call(condition, *arguments):
+            assert time.monotonic() < deadline, f"never true: {condition} {arguments}"
             time.sleep(0.05)
+
+    def wait_for(self, words):
+        self.wait_until("words => document.body?.innerText.includes(words)", words)
 
     def button(self, label):
         return f"[...document.querySelectorAll('button')].find(it => it.innerText.trim() == {label!r})"
@@ -127,6 +130,20 @@ class Tab:
         self.send("Page.navigate", url=f"{self.site}/?forest=7")
         self.wait_for("Enter the forest")
         self.click("Enter the forest")
+
+    def press_menu_key(self):
+        for event in ["rawKeyDown", "keyUp"]:
+            self.send("Input.dispatchKeyEvent", type=event, windowsVirtualKeyCode=93)
+
+    def visit_other_tab(self):
+        other = self.send("Target.createTarget", url="about:blank")
+        self.wait_until("() => !document.hasFocus()")
+        self.send("Target.closeTarget", **other)
+        self.send("Page.bringToFront")
+        self.wait_until("() => document.hasFocus()")
+
+    def move_focus(self):
+        self.call(f"() => {self.button('Brush')}.focus()")
 
     def place_of(self, cell):
         """Where in the window a pointer goes to paint this (column, row)."""

@@ -3,7 +3,7 @@
 
 import itertools
 
-from chromium import COLUMNS, ROWS, Finger, Keyboard, Mouse, Pen, drag, open_tab, stroke
+from chromium import COLUMNS, ROWS, Finger, Keyboard, Mouse, Pen, Tab, drag, open_tab, stroke
 
 PAINTED_CELLS = """(columns, rows) => {
   const canvas = document.querySelector("#marks"), size = canvas.width / columns
@@ -101,6 +101,25 @@ def two_hands_leave_one_stroke(tab, tool, kinds):
         assert undo_all(tab) == 2, case
 
 
+def only_the_mouse_is_let_go(tab, tool, kind, interrupt):
+    """A menu or a loss of the window's focus is a release to the mouse, and nothing to the others."""
+    case = f"{tool}: {kind.__name__} and {interrupt.__name__}"
+    is_let_go = kind == Mouse and interrupt != Tab.move_focus
+    prepare(tab, tool, PATHS[0][0])
+    stroke(kind(tab), *PATHS[0][: 3 if is_let_go else 4])
+    undisturbed = painting(tab)
+
+    tab.click("Undo")
+    hand = kind(tab)
+    drag(hand, *PATHS[0][:3])
+    interrupt(tab)
+    hand.move(PATHS[0][3])
+    if is_let_go:
+        assert painting(tab) == undisturbed, case
+    hand.lift()
+    assert painting(tab) == undisturbed and undo_all(tab) == 2, case
+
+
 def a_pen_on_a_button_takes_back_the_palm_too(tab, label):
     prepare(tab, "Brush", PATHS[0][0])
     before = painting(tab)
@@ -125,5 +144,10 @@ with open_tab() as tab:
     for kinds in itertools.permutations([Keyboard, Mouse, Finger, Pen], 2):
         for tool in ["Brush", "Outline", "Eraser"] if set(kinds) == {Finger, Pen} else ["Brush"]:
             two_hands_leave_one_stroke(tab, tool, kinds)
+    for interrupt in [Tab.press_menu_key, Tab.visit_other_tab, Tab.move_focus]:
+        for tool in ["Brush", "Outline", "Eraser"]:
+            only_the_mouse_is_let_go(tab, tool, Mouse, interrupt)
+        for kind in [Finger, Pen]:
+            only_the_mouse_is_let_go(tab, "Brush", kind, interrupt)
     for label in ["Eraser", "Reveal"]:
         a_pen_on_a_button_takes_back_the_palm_too(tab, label)
