@@ -85,6 +85,10 @@ pub fn lift(pointer: Pointer) {
   if not is_ignored(pointer) { end_stroke() }
 }
 
+pub fn lift_mouse() {
+  if @gesture?.pointer is :mouse(_) { end_stroke() }
+}
+
 // The browser has taken the pointer for something else, so the stroke wasn't meant.
 pub fn cancel(pointer: Pointer) {
   if not is_ignored(pointer) and @gesture.take() is some(held) { @painting = held.before }

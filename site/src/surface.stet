@@ -49,6 +49,14 @@ fn hear(event: KeyEvent) {
 }
 
 pub view Surface() {
+  // A button that's let go over a menu or in another window is never reported.
+  task release_mouse {
+    loop {
+      await Window.wait_for(["contextmenu", "blur"])
+      easel.lift_mouse()
+    }
+  }
+
   <div
     id="surface"
     role="application"
