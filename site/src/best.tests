@@ -1,6 +1,6 @@
 import test_tabs { BrowserTab, css, open_tab }
 import ./frames { KnownSeeds, known_seed }
-import ./helpers { enter_at, enter_forest, go_on, play_figure, play_outing }
+import ./helpers { enter_at, enter_forest, go_on, play_figure, play_outing, says_luck }
 import ./seeds { Seeds }
 
 // So fresh figures are those of `known_seed`, which aren't the link's.
@@ -42,7 +42,7 @@ test "a linked forest sets no best, and the fresh figures after it do" {
   set_time_limit(2m)
   tab = enter_forest()
   play_outing(tab, "++")
-  expect tab.texts(css(".threshold strong")) == ["100%"] and says_linked(tab)
+  expect tab.texts(css(".threshold strong")) == ["100%"] and says_linked(tab) and says_luck(tab)
   expect tab.count(css(".best")) == 0 and tab.stored(:local, "best") is none
 
   tab.click("Go in again")
@@ -56,7 +56,7 @@ test "a linked forest doesn't better a saved best" {
   tab = enter_forest()
   tab.store(:local, "best", `{"least_share":100}`)
   play_outing(tab, "++++")
-  expect tab.texts(css(".threshold strong")) == ["70%"] and says_linked(tab)
+  expect tab.texts(css(".threshold strong")) == ["70%"] and says_linked(tab) and not says_luck(tab)
   expect tab.texts(css(".best")) == ["Your best so far is 100%."]
   expect tab.stored(:local, "best") == `{"least_share":100}`
 }

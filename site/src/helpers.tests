@@ -120,6 +120,10 @@ pub fn play_outing(tab: BrowserTab, plan: Str, seed: Int = linked_seed) {
   go_on(tab, label: if tab.is_visible("Finish here") { "Finish here" } else { "See your results" })
 }
 
+pub fn says_luck(tab: BrowserTab) -> Bool {
+  tab.screen().lower_ascii().contains("lucky guesses can clear the first level")
+}
+
 pub fn count_changes(before: [TestColor], after: [TestColor]) -> Int {
   List.filled_by(before.size, i => before[i] != after[i]).count(differs => differs)
 }
