@@ -1,9 +1,9 @@
 import test_tabs { BrowserTab, becomes_true, css, wait }
-import ./frames { KnownSeeds, cells_unlike, first_carpet, frames_of, spread }
+import ./frames { KnownSeeds, cells_unlike, first_carpet, frames_of, known_seed, spread }
 import ./grid { column_of, row_of }
 import ./helpers {
-  cell, cells_of, count_changes, enter_forest, figure, gauge_percent, go_on, moss_at, play_figure,
-  play_outing, wait_for_stop, walk_of_figure,
+  cell, cells_of, count_changes, enter_at, enter_forest, figure, gauge_percent, go_on, moss_at,
+  play_figure, play_outing, says_luck, wait_for_stop, walk_of_figure,
 }
 import ./seeds { Seeds }
 
@@ -66,6 +66,20 @@ test "finishing early doesn't pass off an untried level as too hard" {
   expect tab.has_text(css(".threshold"), "You haven't tried 70%, so you may need less.")
 }
 
+test "the word on luck goes with a result of 100%, however it came, and with no other"
+    with Seeds = KnownSeeds {} {
+  set_time_limit(3m)
+  (plan, share) =
+    each(("+-", "Not measured yet"), ("-++", "100%"), ("+++-", "100%"), ("++++", "70%"))
+  tab = enter_at("/")
+
+  // It's about this outing's result, and not the best.
+  tab.store(:local, "best", `{"least_share":100}`)
+  play_outing(tab, plan, seed: known_seed)
+  expect tab.texts(css(".threshold strong")) == [share]
+  expect says_luck(tab) == (share == "100%")
+}
+
 test "the link leads to the same figures, and going in again leads to others" {
   tab = enter_forest()
   play_outing(tab, "-")
@@ -108,6 +122,6 @@ test "fewer flecks keep step at the deeper levels, and clearing the last one end
     go_on(tab, label: if number == 15 { "See your results" } else { "Next figure" })
   }
 
-  expect tab.texts(css(".threshold strong")) == ["8%"]
+  expect tab.texts(css(".threshold strong")) == ["8%"] and not says_luck(tab)
   expect tab.has_text(css(".threshold"), "The forest has nothing fainter.")
 }
