@@ -25,6 +25,9 @@ view Threshold(outing: Outing) {
       <p class="lead">
         "You found two figures in a row with {share}% of their flecks moving together. {beyond(outing)}"
       </p>
+      if share == share_at(0) {
+        <small>"Lucky guesses can clear the first level, so this result may be luck."</small>
+      }
     } else {
       <strong class="unmeasured">"Not measured yet"</strong>
       <p class="lead">
@@ -32,7 +35,7 @@ view Threshold(outing: Outing) {
       </p>
     }
     if not game.origin.is_fresh {
-      <small class="linked">"A linked forest doesn't count toward your best."</small>
+      <small>"A linked forest doesn't count toward your best."</small>
     }
     if best.least_share is some(share) {
       <small class="best">"Your best so far is {share}%."</small>
