@@ -42,7 +42,7 @@ def start_browser(profile):
     program = next((name for name in names if name and shutil.which(name)), None)
     assert program, "Chromium isn't on PATH, and CHROME_PATH doesn't name it"
     flags = ["--headless", "--remote-debugging-pipe", f"--user-data-dir={profile}"]
-    flags += ["--disable-background-networking", "--force-color-profile=srgb"]
+    flags += ["--disable-background-networking", "--disable-gpu", "--force-color-profile=srgb"]
     if os.environ.get("STET_NO_BROWSER_SANDBOX"):
         flags.append("--no-sandbox")
 
@@ -95,12 +95,12 @@ class Tab:
         """Waits until the page has heard the last input, and drawn what came of it."""
         self.call("async () => { for (const _ of [1, 2]) await new Promise(requestAnimationFrame) }")
 
-    def resize(self, width, height, pixel_ratio=1):
+    def resize(self, width, height):
         self.send(
             "Emulation.setDeviceMetricsOverride",
             width=width,
             height=height,
-            deviceScaleFactor=pixel_ratio,
+            deviceScaleFactor=1,
             mobile=False,
         )
 
@@ -131,6 +131,12 @@ class Tab:
         self.wait_for("Enter the forest")
         self.click("Enter the forest")
 
+    def verdict_counts(self):
+        """The cells that are painted inside, painted outside and left unpainted."""
+        self.wait_for("Cells painted inside")
+        texts = self.call("() => [...document.querySelectorAll('.cells dd')].map(it => it.innerText)")
+        return [int(text.replace(",", "")) for text in texts]
+
     def press_menu_key(self):
         for event in ["rawKeyDown", "keyUp"]:
             self.send("Input.dispatchKeyEvent", type=event, windowsVirtualKeyCode=93)
@@ -146,8 +152,8 @@ class Tab:
         self.call(f"() => {self.button('Brush')}.focus()")
 
     def place_of(self, cell):
-        """Where in the window a pointer goes to paint this (column, row)."""
-        box = self.box("document.querySelector('#surface')")
+        """Where in the window the middle of this (column, row) is."""
+        box = self.box("document.querySelector('.clearing')")
         return {
             "x": box["x"] + (cell[0] + 0.5) * box["width"] / COLUMNS,
             "y": box["y"] + (cell[1] + 0.5) * box["height"] / ROWS,

@@ -127,9 +127,7 @@ def a_pen_on_a_button_takes_back_the_palm_too(tab, label):
     drag(palm, *PATHS[0][:3])
     Pen(tab).tap(label)
     if label == "Reveal":
-        tab.wait_for("Cells painted inside")
-        counts = tab.call("() => [...document.querySelectorAll('.cells dd')].map(it => it.innerText)")
-        assert sum(int(count.replace(",", "")) for count in counts[:2]) == len(before), label
+        assert sum(tab.verdict_counts()[:2]) == len(before), label
     else:
         palm.move(PATHS[0][3])
         assert painting(tab) == before, label
