@@ -31,7 +31,8 @@ pub var cursor: Point? = none
 var gesture: Gesture? = none
 var history = History<Painting>.new(max_steps: 50)
 
-// The fingers that a pen has interrupted. Each does nothing more until it has lifted and lands again.
+// The fingers that a pen has interrupted. Each does nothing more until it has lifted and lands
+// again.
 var palms = Set<Pointer>()
 
 pub live reach = if @tool == :lasso { 1.0 } else { F64(@radius) }

@@ -28,9 +28,13 @@ pub fn moss_at(tab: BrowserTab, cells: [Cell]) -> List<TestColor> {
 }
 
 // A figure, by default in the forest that `enter_forest` opens. They're numbered from 0.
-pub fn walk_of_figure(number: Size, seed: Int = linked_seed) -> Walk { trail.walk_for(seed, number) }
+pub fn walk_of_figure(number: Size, seed: Int = linked_seed) -> Walk {
+  trail.walk_for(seed, number)
+}
 
-pub fn figure(number: Size, seed: Int = linked_seed) -> Outline { walk_of_figure(number, seed: seed).final_outline() }
+pub fn figure(number: Size, seed: Int = linked_seed) -> Outline {
+  walk_of_figure(number, seed: seed).final_outline()
+}
 
 pub fn cells_of(outline: Outline, part: Part) -> List<Cell> {
   List.filled_by(outline.cells.size, cell => Cell(cell)).filter(cell => outline.cells[cell] == part)

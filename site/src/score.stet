@@ -181,11 +181,8 @@ fn mark_near(edit is_near: [Bool], middle: Cell) {
 
   (x, y) = (column_of(middle), row_of(middle))
   for row in y - surround_reach..=y + surround_reach {
-    invariant every i in 0..cell_count {
-      is_near[i] == ((old is_near)[i] or (are_near(middle, i) and i / columns < row))
-    }
-
     for column in x - surround_reach..=x + surround_reach {
+      // The near cells that come before this one have been marked.
       invariant every i in 0..cell_count {
         is_near[i]
           == ((old is_near)[i]
@@ -222,7 +219,6 @@ pub proof fn buried_part_is_unseen(painting: Painting, outline: Outline, part: P
   require 2 * paint_round(part, painting, outline) > size_round(part, outline)
   claim not sightings(painting, outline).has(Sighting { part, outcome: :seen })
 
-  prove paint_on(part, painting, outline) <= size_of(part, outline)
   prove if outline.cells.has(part) {
     size_of(part, outline) > 0 and not is_picked_out(part, painting, outline)
   }
