@@ -1,7 +1,7 @@
 import ./best
 import ./game
 import ./invite { BrowserCopier, Copier }
-import ./journal { Entry }
+import ./notes { Entry }
 import ./motion { shuffle_for }
 import ./outing { Outing }
 import ./play { Play }

@@ -4,7 +4,7 @@ import ./best
 import ./easel
 import ./forest
 import ./invite
-import ./journal { Entry }
+import ./notes { Entry }
 import ./origin { Origin }
 import ./outing { Attempt, Outing, share_at }
 import ./trail

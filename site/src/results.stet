@@ -3,7 +3,7 @@ import ./best
 import ./chart { Chart }
 import ./game
 import ./invite { Invite }
-import ./journal { Entry, tallies }
+import ./notes { Entry, tallies }
 import ./marks { Marks, Overlay }
 import ./outing { Outing, level_count, share_at }
 import ./score { seen_percent, surround_reach }

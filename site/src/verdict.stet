@@ -1,7 +1,7 @@
 // The panel that says how a painting did.
 import icons { Icon }
 import ./game
-import ./journal { Entry }
+import ./notes { Entry }
 import ./outing { Outing, level_count, share_at }
 import ./score { Score, Sighting, passing_percent }
 
