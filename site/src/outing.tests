@@ -1,9 +1,4 @@
-// Plays an outing in which "+" is a find and "-" is a miss.
-fn played(results: Str) -> Outing {
-  var outing = Outing()
-  for result in results.chars { outing.record(result == '+') }
-  outing
-}
+import ./samples { played }
 
 test "one find isn't enough to climb, and two in a row are" {
   expect played("+").level() == 0 and played("+").is_halfway()

@@ -1,4 +1,5 @@
 // How well a painting matches a figure's final outline.
+import json { Json }
 import ./grid { Cell, cell_at, cell_count, column_of, columns, row_of }
 import ./outline { Outline, area }
 import ./painting { Painting }
@@ -19,6 +20,7 @@ pub type Count = Int where 0 <= it <= cell_count
 
 // `inside` and `outside` count painted cells, and `missed` counts the figure's unpainted ones.
 pub data Score { inside: Count, outside: Count, missed: Count }
+pub Score is Json
 
 spec fn cells_where(test: fn(Int) -> Bool) -> Int { range_list(0, cell_count).count(test) }
 

@@ -4,8 +4,10 @@ pub port Seeds {
   fresh() -> Int
 }
 
+pub const seed_count = 1_000_000_000_000
+
 pub data RandomSeeds {}
 
 pub RandomSeeds is Seeds {
-  fn fresh(self) -> Int { Random.below(1_000_000_000_000) }
+  fn fresh(self) -> Int { Random.below(seed_count) }
 }
