@@ -129,6 +129,7 @@ button.primary:not(:disabled):hover { background: #cdee7c }
 .lead { color: var(--faint); font-size: 1.02rem; line-height: 1.5 }
 .actions { display: grid; gap: 0.5rem; margin-top: auto }
 .best { color: var(--inside) }
+.notice { padding: 0.5rem 0.75rem; border: 1px dashed rgb(132 200 255 / 0.55); border-radius: var(--radius); color: var(--missed) }
 .side-by-side { display: flex; gap: 0.5rem }
 .side-by-side > * { flex: 1 1 auto }
 

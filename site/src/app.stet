@@ -2,6 +2,8 @@ import ./best
 import ./game
 import ./invite { BrowserCopier, Copier }
 import ./notes { Entry }
+import ./journal
+import ./kept { Kept }
 import ./motion { shuffle_for }
 import ./outing { Outing }
 import ./play { Play }
@@ -12,23 +14,19 @@ import ./toolbox
 import ./walk { Walk }
 import ./welcome { Welcome }
 
-// Nothing asks a walk for its figure's shape, except to move its flecks, to score it, to replay it
-// once it's scored, and to show how the game works on the first screen.
-claim never uses Walk.flesh_at except [shuffle_for, Entry.new, Entry.outline_at, Welcome]
-claim never uses Entry.new except [game.reveal_figure]
+// Nothing asks a walk for its figure's shape, except to move its flecks, to score it, to check its
+// saved score, to replay it once it's scored, and to show how the game works on the first screen.
+claim never uses Walk.flesh_at except [shuffle_for, Entry.new, Kept.of, Entry.outline_at, Welcome]
+claim never uses Entry.new except [game.reveal_figure, Kept.entries]
 
-// Only a reveal moves the outing on, and it does so by the verdict that it has just reached.
-claim never uses Outing.record except [game.reveal_figure]
+// Only a reveal moves an outing on, or the reading back of one that was saved.
+claim never uses Outing.record except [game.reveal_figure, Kept.of]
 
-claim before Outing.record(outing, is_found) {
-  any Entry.new returned entry {
-    entry.level == outing.level() and entry.score.is_found() == is_found
-  }
-}
-
-// Only an outing of fresh figures can change the best.
+// Only an outing of fresh figures can change the best or the journal.
 claim before best.note(_) { game.origin.is_fresh }
-claim never uses Storage.set except [best.note]
+claim before journal.begin(seed) { game.origin.is_fresh and seed == game.origin.seed }
+claim before journal.save(_, _) { game.origin.is_fresh }
+claim never uses Storage.set except [best.note, journal.save]
 
 with Seeds = RandomSeeds {}
 with Copier = BrowserCopier {}

@@ -24,6 +24,12 @@ pub fn place(next: Walk) {
   @tick = 0
 }
 
+// Puts a figure where its walk ends, as if it had been played. No fleck moves.
+pub fn place_stopped(next: Walk) {
+  @walk = next
+  @tick = next.ticks
+}
+
 // Plays the rest of the walk. No tick is ever skipped, since that would lose shared motion, so a
 // slow device slows the walk and a hidden tab pauses it.
 pub fn play(share: Share) {

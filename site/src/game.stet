@@ -4,6 +4,8 @@ import ./best
 import ./easel
 import ./forest
 import ./invite
+import ./journal
+import ./kept { Kept }
 import ./notes { Entry }
 import ./origin { Origin }
 import ./outing { Attempt, Outing, share_at }
@@ -15,6 +17,12 @@ pub var phase = Phase.welcome
 pub var outing = Outing()
 pub var entries = List<Entry>()
 pub var origin = Origin.of_link(router.query("forest"))
+
+// Whether the player left this figure before its reveal, and has come back to it.
+pub var is_back_at_figure = false
+
+// What "Carry on" leads to. A link's page never offers it.
+pub live unfinished = if @origin.is_fresh { journal.unfinished } else { none }
 
 // The player paints the figure that will be scored, and its flecks have gone all the way.
 tested claim if @phase == :painting {
@@ -34,14 +42,40 @@ pub fn begin() {
 
   @outing = Outing()
   @entries = []
+  if @origin.is_fresh { journal.begin(@origin.seed) }
   next_figure()
+}
+
+pub fn carry_on() {
+  if not @origin.is_fresh { return }
+  left = journal.take_over() else return
+  @origin = Origin.of_unfinished(left)
+  @outing = left.outing()
+  @entries = left.entries()
+  @is_back_at_figure = not left.is_at_verdict()
+  easel.reset()
+  forest.place_stopped(trail.walk_for(@origin.seed, left.bookmark.figures_met - 1))
+  if @is_back_at_figure { easel.open() }
+  move_to(if @is_back_at_figure { :painting } else { :revealed })
+}
+
+// Each step of a fresh outing is saved before it shows, so leaving can't take it back.
+fn move_to(next: Phase) {
+  @phase = next
+  if not @origin.is_fresh { return }
+  journal.save(@entries, match next {
+    :watching | :painting => @entries.size + 1
+    :revealed if not @outing.is_over() => @entries.size
+    else => none
+  })
 }
 
 fn next_figure() {
   replay.stop()
   easel.reset()
   forest.place(trail.walk_for(@origin.seed, @entries.size))
-  @phase = :watching
+  @is_back_at_figure = false
+  move_to(:watching)
 }
 
 task watch {
@@ -58,13 +92,20 @@ task watch {
 pub action reveal_figure() {
   skip if running
 
+  // The outing moves on by the verdict that has just been reached.
+  claim before Outing.record(moved, is_found) {
+    any Entry.new returned entry {
+      entry.level == moved.level() and entry.score.is_found() == is_found
+    }
+  } except [Kept.of]
+
   if @phase != :painting { return }
   easel.close()
   entry = Entry(forest.walk, @outing.level(), easel.painting)
   @outing.record(entry.score.is_found())
   @entries.push(entry)
   if @origin.is_fresh and @outing.least_share() is some(share) { best.note(share) }
-  @phase = :revealed
+  move_to(:revealed)
   await sleep(500ms)
 }
 
@@ -86,7 +127,7 @@ pub fn go_on() {
 pub fn finish() {
   if not can_leave_verdict() { return }
   replay.stop()
-  @phase = :results
+  move_to(:results)
 }
 
 fn can_leave_verdict() -> Bool { @phase == :revealed and not reveal_figure.running }

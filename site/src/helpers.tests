@@ -114,13 +114,18 @@ pub fn play_figure(tab: BrowserTab, number: Size, finds: Bool, seed: Int = linke
   }
 }
 
-// Plays from the first figure to the results. In `plan`, "+" is a find and "-" is a miss.
-pub fn play_outing(tab: BrowserTab, plan: Str, seed: Int = linked_seed) {
+// Plays from the first figure to the last one's verdict. In `plan`, "+" is a find and "-" is a
+// miss.
+pub fn play_figures(tab: BrowserTab, plan: Str, seed: Int = linked_seed) {
   for number in 0..plan.size {
     if number > 0 { go_on(tab) }
     play_figure(tab, number, plan[number] == '+', seed: seed)
   }
+}
 
+// Goes on from there to the results.
+pub fn play_outing(tab: BrowserTab, plan: Str, seed: Int = linked_seed) {
+  play_figures(tab, plan, seed: seed)
   go_on(tab, label: if tab.is_visible("Finish here") { "Finish here" } else { "See your results" })
 }
 
@@ -137,4 +142,26 @@ pub fn gauge_percent(tab: BrowserTab, selector: Str) -> Int {
   full = tab.bounding_box(css("{selector} .gauge")).width
   (100.0 * tab.bounding_box(css("{selector} .gauge span")).width / full).round()
     .to_int_clamped(0, 100)
+}
+
+// The current level, the marks filled on the ladder, and the lanterns that are burning.
+pub fn standing(tab: BrowserTab) -> (Text, Int, Int) {
+  level = tab.texts(css(".ladder [aria-current=step]")).join(",")
+  (level, tab.count(css(".ladder .filled")), tab.count(css(".lanterns .burning")))
+}
+
+// What the first screen offers to carry on with, as in "figure 4, at 70%".
+pub fn offer(tab: BrowserTab) -> Text {
+  expect tab.is_visible("Enter the forest")
+  if not tab.is_visible("Carry on") { return "nothing" }
+  tab.texts(css("#left-at"))[0].replace("You left an outing on ", "").replace(" shared motion.", "")
+}
+
+// The colors of a canvas, on a lattice that's fine enough to meet any figure.
+pub fn picture_of(tab: BrowserTab, canvas: Str) -> List<TestColor> {
+  box = tab.bounding_box(css(canvas))
+  List.filled_by(96, i => {
+    (across, down) = ((F64(i % 12) + 0.53) / 12.0, (F64(i / 12) + 0.53) / 8.0)
+    tab.color_at(css(canvas), across * box.width, down * box.height)
+  })
 }

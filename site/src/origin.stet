@@ -1,4 +1,5 @@
 // Where an outing's figures came from.
+import ./bookmark { Unfinished }
 import ./seeds { Seeds }
 
 // `seed` picks the figures. They're fresh if it was drawn here, and no other file can say so.
@@ -21,4 +22,11 @@ pub fn Origin.of_link(forest: Str?) -> Origin {
 
   seed = forest?.to_int() else return Origin.fresh()
   Origin { seed, is_fresh: false }
+}
+
+// Only fresh outings are saved, so one that's carried on is still fresh.
+pub fn Origin.of_unfinished(left: Unfinished) -> Origin {
+  claim result.is_fresh and result.seed == left.bookmark.seed
+
+  Origin { seed: left.bookmark.seed, is_fresh: true }
 }

@@ -49,6 +49,11 @@ view Prompt() {
       </p>
     }
   </hgroup>
+  if game.is_back_at_figure {
+    <small class="notice" role="status">
+      "You left before this figure was revealed. It walks only once, so it has already stopped, and your painting starts blank."
+    </small>
+  }
   <Toolbox/>
   <div class="actions">
     <small class="keys">

@@ -1,13 +1,7 @@
 import test_tabs { BrowserTab, css, wait }
-import ./helpers { cell, enter_forest, go_on, moss_at, play_figure }
+import ./helpers { cell, enter_forest, go_on, moss_at, play_figure, standing }
 
 with test_tabs
-
-// The current level, the marks filled on the ladder, and the lanterns that are burning.
-fn standing(tab: BrowserTab) -> (Text, Int, Int) {
-  level = tab.texts(css(".ladder [aria-current=step]")).join(",")
-  (level, tab.count(css(".ladder .filled")), tab.count(css(".lanterns .burning")))
-}
 
 // Whether the ground rustles during the next figure's walk. No figure comes near the top row.
 fn rustles(tab: BrowserTab) -> Bool {

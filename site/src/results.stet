@@ -4,6 +4,7 @@ import ./chart { Chart }
 import ./game
 import ./invite { Invite }
 import ./notes { Entry, tallies }
+import ./journal
 import ./marks { Marks, Overlay }
 import ./outing { Outing, level_count, share_at }
 import ./score { seen_percent, surround_reach }
@@ -41,6 +42,11 @@ view Threshold(outing: Outing) {
       <small class="best">"Your best so far is {share}%."</small>
     }
     <div class="actions">
+      if journal.unfinished is not none {
+        <small class="ends">
+          "“Go in again” ends your unfinished outing, and begins a new one."
+        </small>
+      }
       // The second half of a double click that opened the results mustn't close them.
       <button class="primary" on.click={if event.click_count < 2 { game.begin() }}>
         "Go in again"

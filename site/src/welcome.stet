@@ -5,6 +5,7 @@ import ./clearing { Clearing }
 import ./forest
 import ./game
 import ./marks { Marks }
+import ./outing { share_at }
 import ./seeds { Seeds }
 import ./trail
 
@@ -68,7 +69,18 @@ pub view Welcome() {
         if best.least_share is some(share) {
           <small class="best">"Your best so far is {share}% shared motion."</small>
         }
-        <button class="primary" on.click={game.begin()}>"Enter the forest"</button>
+        if game.unfinished is some(left) {
+          <p id="left-at">
+            "You left an outing on figure {left.bookmark.figures_met}, at {share_at(left.level())}% shared motion."
+          </p>
+          <button class="primary" aria-describedby="left-at" on.click={game.carry_on()}>
+            "Carry on"
+          </button>
+          <small class="ends">"“Enter the forest” ends that outing, and begins a new one."</small>
+        }
+        <button class.primary={game.unfinished is none} on.click={game.begin()}>
+          "Enter the forest"
+        </button>
         <button on.click={@is_frozen = not @is_frozen}>
           if @is_frozen {
             <Icon name={icons.play}/>"Let it move"

@@ -1,0 +1,107 @@
+// The outings that are kept in the browser. Each has a key of its own, so that damage to one spares
+// the others.
+import json
+import locale
+import page
+import time { Date }
+import ./bookmark { Bookmark, Number, Unfinished }
+import ./kept { Kept, SavedOuting }
+import ./notes { Entry }
+
+pub const listed_count = 20
+
+pub const prefix = "journal/"
+const bookmark_key = "{prefix}bookmark"
+
+fn key_of(number: Number) -> Text { "{prefix}{number}" }
+
+// `text` is what it was read from, so that it needn't be checked again until that changes.
+pub data Listed { key number: Number, text: Text, kept: Kept }
+
+// The newest is first.
+pub var outings = read_outings([])
+pub var unfinished = read_unfinished(@outings)
+
+// The outing that this tab is playing, unless it's a linked one or has ended.
+var held: Bookmark? = none
+
+pub fn read_again() {
+  @outings = read_outings(@outings)
+  @unfinished = read_unfinished(@outings)
+}
+
+// The numbers of all the saved outings, even the damaged ones, with the newest first.
+fn saved_numbers() -> List<Number> {
+  Storage.keys(:local)
+    .filter_map(key => {
+      number = try Number.of(try (try key.strip_prefix(prefix)).to_int())
+      if key == key_of(number) { number } else { none }
+    })
+    .sorted()
+    .reversed()
+}
+
+fn read_outings(known: [Listed]) -> List<Listed> {
+  claim result.size <= 20
+
+  var found = List<Listed>()
+  for number in saved_numbers() {
+    if found.size == listed_count { break }
+    text = Storage.get(:local, key_of(number)) else continue
+    kept = known.first_where(it => it.text == text)?.kept else Kept.read(text) else continue
+    found.push(Listed { number, text, kept })
+  }
+
+  found
+}
+
+fn read_bookmark() -> Bookmark? {
+  json.try_decode<Bookmark>(try Storage.get(:local, bookmark_key))
+}
+
+fn read_unfinished(listed: [Listed]) -> Unfinished? {
+  bookmark = try read_bookmark()
+  if listed.any(it => it.number > bookmark.number) { return none }
+  kept = copy listed.first_where(it => it.number == bookmark.number)?.kept
+
+  // A damaged outing mustn't pass for one that has revealed nothing yet.
+  if kept is none and saved_numbers().has(bookmark.number) { return none }
+  Unfinished.of(bookmark, kept)
+}
+
+// Gives this tab a new outing, whose first save ends the unfinished one.
+pub fn begin(seed: Int) {
+  now = Clock.now()
+  day = locale.local_date(now) else time.date(now)
+  number = (saved_numbers().first() else 0) + 1
+  @held = Bookmark { number, day, seed, figures_met: 1, holder: page.uuid() }
+}
+
+// Gives this tab the unfinished outing, as it's saved at this moment.
+pub fn take_over() -> Unfinished? {
+  read_again()
+  left = try @unfinished
+  @held = Bookmark { ..left.bookmark, holder: page.uuid() }
+  left
+}
+
+// Saves this tab's outing. `figures_met` is none if it has ended.
+pub fn save(entries: [Entry], figures_met: Size?) {
+  bookmark = @held else return
+  if not entries.is_empty() {
+    outing = SavedOuting.of(bookmark.day, bookmark.seed, entries)
+    _ = Storage.set(:local, key_of(bookmark.number), json.encode(outing))
+  }
+
+  @held = figures_met.map(count => Bookmark { ..bookmark, figures_met: count })
+  _ = Storage.set(:local, bookmark_key, @held.map(it => json.encode(it)))
+  read_again()
+  drop_oldest()
+}
+
+fn drop_oldest() {
+  oldest = @outings.get(listed_count - 1) else return
+  for number in saved_numbers() {
+    if number < oldest.number { _ = Storage.set(:local, key_of(number), none) }
+  }
+}
