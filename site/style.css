@@ -130,6 +130,7 @@ button.primary:not(:disabled):hover { background: #cdee7c }
 .actions { display: grid; gap: 0.5rem; margin-top: auto }
 .best { color: var(--inside) }
 .notice { padding: 0.5rem 0.75rem; border: 1px dashed rgb(132 200 255 / 0.55); border-radius: var(--radius); color: var(--missed) }
+.notice:focus { outline: none; scroll-margin-top: 100dvh }
 .side-by-side { display: flex; gap: 0.5rem }
 .side-by-side > * { flex: 1 1 auto }
 

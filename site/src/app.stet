@@ -1,3 +1,4 @@
+import storage
 import ./best
 import ./game
 import ./invite { BrowserCopier, Copier }
@@ -32,6 +33,8 @@ with Seeds = RandomSeeds {}
 with Copier = BrowserCopier {}
 
 view Page() {
+  live other_tabs = storage.watch(journal.prefix, on.outside_change: game.hear_other_tab())
+
   <div class="app dark" class.reading={game.phase == :results} on.keydown={toolbox.hear(event)}>
     <header class="bar">
       <h1>"Only When They " <em>"Move"</em></h1>

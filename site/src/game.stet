@@ -4,11 +4,12 @@ import ./best
 import ./easel
 import ./forest
 import ./invite
-import ./journal
+import ./journal { Loss }
 import ./kept { Kept }
 import ./notes { Entry }
 import ./origin { Origin }
 import ./outing { Attempt, Outing, share_at }
+import ./seeds { Seeds }
 import ./trail
 
 pub type Phase = welcome | watching | painting | revealed | results
@@ -20,6 +21,9 @@ pub var origin = Origin.of_link(router.query("forest"))
 
 // Whether the player left this figure before its reveal, and has come back to it.
 pub var is_back_at_figure = false
+
+// Why this tab was sent back to the first screen.
+pub var loss: Loss? = none
 
 // What "Carry on" leads to. A link's page never offers it.
 pub live unfinished = if @origin.is_fresh { journal.unfinished } else { none }
@@ -35,11 +39,9 @@ tested claim @outing.attempts
 
 pub fn begin() {
   // The player has seen where this forest's figures stop, so a second outing gets new ones.
-  if @phase == :results {
-    @origin = Origin.fresh()
-    invite.drop_from_address()
-  }
-
+  if @phase == :results or @loss is not none { @origin = Origin.fresh() }
+  if @phase == :results { invite.drop_from_address() }
+  @loss = none
   @outing = Outing()
   @entries = []
   if @origin.is_fresh { journal.begin(@origin.seed) }
@@ -50,6 +52,7 @@ pub fn carry_on() {
   if not @origin.is_fresh { return }
   left = journal.take_over() else return
   @origin = Origin.of_unfinished(left)
+  @loss = none
   @outing = left.outing()
   @entries = left.entries()
   @is_back_at_figure = not left.is_at_verdict()
@@ -57,6 +60,23 @@ pub fn carry_on() {
   forest.place_stopped(trail.walk_for(@origin.seed, left.bookmark.figures_met - 1))
   if @is_back_at_figure { easel.open() }
   move_to(if @is_back_at_figure { :painting } else { :revealed })
+}
+
+pub fn hear_other_tab() {
+  journal.read_again()
+  _ = leave_if_lost()
+}
+
+// Goes back to the first screen, and returns true, if another tab has taken this one's outing.
+fn leave_if_lost() -> Bool {
+  @loss = some(journal.let_go_if_lost() else return false)
+  replay.stop()
+  easel.close()
+
+  // The first screen would otherwise go on with the outing's own figure, and light it up.
+  forest.place(trail.walk_for(Seeds.fresh(), 0))
+  @phase = :welcome
+  true
 }
 
 // Each step of a fresh outing is saved before it shows, so leaving can't take it back.
@@ -99,7 +119,7 @@ pub action reveal_figure() {
     }
   } except [Kept.of]
 
-  if @phase != :painting { return }
+  if @phase != :painting or leave_if_lost() { return }
   easel.close()
   entry = Entry(forest.walk, @outing.level(), easel.painting)
   @outing.record(entry.score.is_found())
@@ -120,12 +140,12 @@ pub action replay() {
 }
 
 pub fn go_on() {
-  if not can_leave_verdict() { return }
+  if not can_leave_verdict() or leave_if_lost() { return }
   if @outing.is_over() { finish() } else { next_figure() }
 }
 
 pub fn finish() {
-  if not can_leave_verdict() { return }
+  if not can_leave_verdict() or leave_if_lost() { return }
   replay.stop()
   move_to(:results)
 }

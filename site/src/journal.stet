@@ -23,7 +23,21 @@ pub var outings = read_outings([])
 pub var unfinished = read_unfinished(@outings)
 
 // The outing that this tab is playing, unless it's a linked one or has ended.
-var held: Bookmark? = none
+var held: Hold? = none
+
+// `traces` is how this tab left the storage. Only the tab that has the outing writes there, so any
+// change means that this one has lost it.
+data Hold { bookmark: Bookmark, traces: Traces }
+data Traces { bookmark: Text?, outing: Text? }
+
+fn Hold.of(bookmark: Bookmark) -> Hold {
+  traces = Traces {
+    bookmark: Storage.get(:local, bookmark_key),
+    outing: Storage.get(:local, key_of(bookmark.number)),
+  }
+
+  Hold { bookmark, traces }
+}
 
 pub fn read_again() {
   @outings = read_outings(@outings)
@@ -74,27 +88,45 @@ pub fn begin(seed: Int) {
   now = Clock.now()
   day = locale.local_date(now) else time.date(now)
   number = (saved_numbers().first() else 0) + 1
-  @held = Bookmark { number, day, seed, figures_met: 1, holder: page.uuid() }
+  @held = Hold.of(Bookmark { number, day, seed, figures_met: 1, holder: page.uuid() })
 }
 
 // Gives this tab the unfinished outing, as it's saved at this moment.
 pub fn take_over() -> Unfinished? {
   read_again()
   left = try @unfinished
-  @held = Bookmark { ..left.bookmark, holder: page.uuid() }
+  @held = Hold.of(Bookmark { ..left.bookmark, holder: page.uuid() })
   left
+}
+
+pub table Loss | reason: Str {
+  carried_on | "Your outing has been carried on in another tab, so it has stopped in this one."
+  replaced | "Another tab has begun a new outing, which ended the one in this tab."
+  ended | "Another tab has ended your outing, or cleared the journal."
+}
+
+// Lets go of this tab's outing if another tab has taken it, and says how. It reads the storage
+// itself, since a tab that was frozen has heard nothing.
+pub fn let_go_if_lost() -> Loss? {
+  hold = copy try @held
+  if Hold.of(hold.bookmark) == hold { return none }
+  @held = none
+  read_again()
+  other = read_bookmark() else return :ended
+  if other.seed == hold.bookmark.seed { :carried_on } else { :replaced }
 }
 
 // Saves this tab's outing. `figures_met` is none if it has ended.
 pub fn save(entries: [Entry], figures_met: Size?) {
-  bookmark = @held else return
+  bookmark = copy @held?.bookmark else return
   if not entries.is_empty() {
     outing = SavedOuting.of(bookmark.day, bookmark.seed, entries)
     _ = Storage.set(:local, key_of(bookmark.number), json.encode(outing))
   }
 
-  @held = figures_met.map(count => Bookmark { ..bookmark, figures_met: count })
-  _ = Storage.set(:local, bookmark_key, @held.map(it => json.encode(it)))
+  moved = figures_met.map(count => Bookmark { ..bookmark, figures_met: count })
+  _ = Storage.set(:local, bookmark_key, moved.map(it => json.encode(it)))
+  @held = moved.map(it => Hold.of(it))
   read_again()
   drop_oldest()
 }

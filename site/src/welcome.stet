@@ -56,6 +56,9 @@ pub view Welcome() {
       }
     </Clearing>
     <section class="panel">
+      if game.loss is some(loss) {
+        <p class="notice" role="alert" tabindex="-1" autofocus>{loss.reason}</p>
+      }
       <h2 class="headline">"Something is standing in this moss."</h2>
       <p class="lead">
         "It matches the forest speckle for speckle, so no screenshot can show it. It exists only while it moves."

@@ -1,0 +1,105 @@
+import test_tabs { BrowserTab, css, open_tab, wait }
+import ./frames { KnownSeeds, known_seed }
+import ./helpers {
+  cell, drag_through, enter_at, enter_forest, figure, go_on, offer, paint_parts, play_figure,
+  play_figures, standing, wait_for_stop,
+}
+import ./journal { Loss }
+import ./seeds { Seeds }
+
+with test_tabs
+
+fn was_sent_back(tab: BrowserTab, loss: Loss) -> Bool {
+  tab.is_visible("Enter the forest") and tab.texts(css(".notice")) == [loss.reason]
+}
+
+fn saved_texts(tab: BrowserTab) -> List<Text?> {
+  tab.stored_keys(:local).map(key => tab.stored(:local, key))
+}
+
+test "carrying on in a second tab takes the outing from the first" with Seeds = KnownSeeds {} {
+  set_time_limit(2m)
+  first = enter_at("/")
+  play_figures(first, "+", seed: known_seed)
+  go_on(first)
+  wait_for_stop(first)
+  drag_through(first, [cell(50, 50)])
+
+  second = open_tab("/")
+  expect first.is_visible("Reveal")
+  second.click("Carry on")
+  second.click("I saw nothing")
+  expect was_sent_back(first, :carried_on) and first.count(css("#surface")) == 0
+  expect offer(first) == "figure 2, at 100%"
+
+  first.click("Carry on")
+  expect first.is_visible("A lantern goes out. You have 2 left.")
+    and first.count(css(".notice")) == 0
+  expect standing(first) == ("100%", 0, 2) and was_sent_back(second, :carried_on)
+}
+
+test "a new outing in another tab ends this one, even before either has revealed a figure" {
+  first = enter_at("/")
+  second = enter_at("/")
+  expect was_sent_back(first, :replaced) and second.is_visible("Watch…")
+}
+
+test "the first screen doesn't show the figure of an outing that was taken away"
+    with Seeds = KnownSeeds {} {
+  set_time_limit(2m)
+  first = enter_at("/")
+  play_figures(first, "-")
+  go_on(first)
+  wait(2s)
+  open_tab("/").click("Carry on")
+
+  // No outing's second figure is a stag.
+  first.click("Freeze it")
+  wait(2s)
+  expect first.texts(css(".caption")) == ["A stag, standing still"]
+}
+
+test "a tab that has lost its outing enters the forest with other figures" {
+  first = enter_at("/")
+  seed_in = (first.stored(:local, "journal/bookmark") else "").cut_text("figures_met").0
+  open_tab("/").click("Carry on")
+  first.click("Enter the forest")
+  expect first.stored(:local, "journal/bookmark") is some(text)
+    and seed_in.contains("seed")
+    and not text.starts_with(seed_in)
+}
+
+test "a tab that was frozen, and heard nothing, still records nothing more"
+    with Seeds = KnownSeeds {} {
+  set_time_limit(2m)
+  label = each("Reveal", "Next figure", "Finish here")
+  tab = enter_at("/")
+  play_figures(tab, "+", seed: known_seed)
+  if label == "Reveal" {
+    go_on(tab)
+    wait_for_stop(tab)
+    paint_parts(tab, figure(1, seed: known_seed), [:head, :body])
+  }
+
+  taken = (tab.stored(:local, "journal/bookmark") else "").replace(`"holder":"`, `"holder":"other`)
+  tab.store(:local, "journal/bookmark", taken, is_heard: false)
+  saved = saved_texts(tab)
+  go_on(tab, label: label)
+  expect was_sent_back(tab, :carried_on) and saved_texts(tab) == saved
+}
+
+test "a linked outing, and one that has ended, go on when another tab begins" {
+  set_time_limit(2m)
+  ended = enter_at("/")
+  play_figures(ended, "---")
+  linked = enter_forest()
+  fresh = enter_at("/")
+  play_figure(linked, 0, false)
+  go_on(linked, label: "Finish here")
+  go_on(ended, label: "See your results")
+  expect linked.count(css(".notes li")) == 1 and ended.count(css(".notes li")) == 3
+
+  // Nor do they take the new outing away.
+  play_figure(fresh, 0, false)
+  expect standing(fresh) == ("100%", 0, 2) and offer(open_tab("/")) == "figure 1, at 100%"
+}
