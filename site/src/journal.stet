@@ -22,18 +22,22 @@ pub data Listed { key number: Number, text: Text, kept: Kept }
 pub var outings = read_outings([])
 pub var unfinished = read_unfinished(@outings)
 
+// Whether the browser refused this tab's latest save.
+pub var has_failed = false
+
 // The outing that this tab is playing, unless it's a linked one or has ended.
 var held: Hold? = none
 
 // `traces` is how this tab left the storage. Only the tab that has the outing writes there, so any
 // change means that this one has lost it.
 data Hold { bookmark: Bookmark, traces: Traces }
-data Traces { bookmark: Text?, outing: Text? }
+data Traces { bookmark: Text?, outing: Text?, newest: Number? }
 
 fn Hold.of(bookmark: Bookmark) -> Hold {
   traces = Traces {
     bookmark: Storage.get(:local, bookmark_key),
     outing: Storage.get(:local, key_of(bookmark.number)),
+    newest: saved_numbers().first(),
   }
 
   Hold { bookmark, traces }
@@ -119,21 +123,27 @@ pub fn let_go_if_lost() -> Loss? {
 // Saves this tab's outing. `figures_met` is none if it has ended.
 pub fn save(entries: [Entry], figures_met: Size?) {
   bookmark = copy @held?.bookmark else return
-  if not entries.is_empty() {
-    outing = SavedOuting.of(bookmark.day, bookmark.seed, entries)
-    _ = Storage.set(:local, key_of(bookmark.number), json.encode(outing))
-  }
-
+  outing = SavedOuting.of(bookmark.day, bookmark.seed, entries)
   moved = figures_met.map(count => Bookmark { ..bookmark, figures_met: count })
-  _ = Storage.set(:local, bookmark_key, moved.map(it => json.encode(it)))
+  is_saved = (entries.is_empty() or write(key_of(bookmark.number), json.encode(outing)))
+    and write(bookmark_key, moved.map(it => json.encode(it)))
+
+  // An older bookmark would give back a lantern or a look. Removing it takes no room.
+  if not is_saved { _ = write(bookmark_key, none) }
+  @has_failed = not is_saved
   @held = moved.map(it => Hold.of(it))
   read_again()
   drop_oldest()
 }
 
+// Removes the key if `text` is none. Returns false if the browser refused.
+fn write(key: Str, text: Str?) -> Bool {
+  Storage.get(:local, key) == text or Storage.set(:local, key, text)
+}
+
 fn drop_oldest() {
   oldest = @outings.get(listed_count - 1) else return
   for number in saved_numbers() {
-    if number < oldest.number { _ = Storage.set(:local, key_of(number), none) }
+    if number < oldest.number { _ = write(key_of(number), none) }
   }
 }

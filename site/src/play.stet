@@ -7,6 +7,7 @@ import ./marks { Marks }
 import ./outing { share_at }
 import ./surface { Surface }
 import ./toolbox { Toolbox }
+import ./unkept { Unkept }
 import ./verdict { Verdict }
 
 pub view Play() {
@@ -23,6 +24,7 @@ pub view Play() {
     </Clearing>
     // A button ends the stroke that's being made, which mustn't keep a palm's paint.
     <section class="panel" on.pointerdown={if event.pen { easel.take_back_palm() }}>
+      <Unkept/>
       if @revealed is some(entry) { <Verdict entry={entry}/> } else { <Prompt/> }
     </section>
   </main>

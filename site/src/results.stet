@@ -8,6 +8,7 @@ import ./journal
 import ./marks { Marks, Overlay }
 import ./outing { Outing, level_count, share_at }
 import ./score { seen_percent, surround_reach }
+import ./unkept { Unkept }
 
 pub view Results() {
   <main class="results">
@@ -35,6 +36,7 @@ view Threshold(outing: Outing) {
         "That takes two finds in a row. Try painting the body first, before its place fades from memory."
       </p>
     }
+    <Unkept/>
     if not game.origin.is_fresh {
       <small>"A linked forest doesn't count toward your best."</small>
     }

@@ -103,3 +103,12 @@ test "a linked outing, and one that has ended, go on when another tab begins" {
   play_figure(fresh, 0, false)
   expect standing(fresh) == ("100%", 0, 2) and offer(open_tab("/")) == "figure 1, at 100%"
 }
+
+test "an outing that isn't being kept still ends when another tab begins one" {
+  first = open_tab("/")
+  first.set_storage_full(true)
+  first.click("Enter the forest")
+  first.set_storage_full(false)
+  _ = enter_at("/")
+  expect was_sent_back(first, :replaced)
+}
