@@ -242,6 +242,12 @@ button.primary:not(:disabled):hover { background: #cdee7c }
 .notes h3 { font-size: 1.1rem }
 .notes .unseen { color: var(--missed) }
 
+/* The journal */
+
+.journal > header { display: flex; grid-column: 1 / -1; flex-wrap: wrap; align-items: center; justify-content: space-between; gap: 0.5rem 1rem }
+.journal > header h2 { font-size: 2.1rem }
+.outings { grid-column: 1 / -1; min-width: 0 }
+
 /* In a short window, the panel's main button stays in reach while the rest of it scrolls. */
 @media (max-height: 760px) and (max-aspect-ratio: 1), (max-height: 600px) {
   .panel .actions { display: contents }

@@ -4,6 +4,7 @@ import ./game
 import ./invite { BrowserCopier, Copier }
 import ./notes { Entry }
 import ./journal
+import ./journal_screen { Journal }
 import ./kept { Kept }
 import ./motion { shuffle_for }
 import ./outing { Outing }
@@ -35,12 +36,14 @@ with Copier = BrowserCopier {}
 view Page() {
   live other_tabs = storage.watch(journal.prefix, on.outside_change: game.hear_other_tab())
 
-  <div class="app dark" class.reading={game.phase == :results} on.keydown={toolbox.hear(event)}>
+  <div class="app dark" class.reading={game.phase == :results or journal_screen.is_open} on.keydown={toolbox.hear(event)}>
     <header class="bar">
       <h1>"Only When They " <em>"Move"</em></h1>
       if game.phase is not :welcome | :results { <Progress outing={game.outing}/> }
     </header>
-    if game.phase == :welcome {
+    if journal_screen.is_open {
+      <Journal/>
+    } else if game.phase == :welcome {
       <Welcome/>
     } else if game.phase == :results {
       <Results/>

@@ -1,9 +1,11 @@
 // What the page tests share.
+import json
 import math { tau }
-import test_tabs { BrowserTab, TestColor, becomes_true, css, open_tab, wait }
+import test_tabs { BrowserTab, TestColor, becomes_true, css, open_blank_tab, open_tab, wait }
 import ./grid { Cell, column_of, columns, row_of }
 import ./outline { Outline }
 import ./parts { Part }
+import ./samples { sample }
 import ./trail
 import ./walk { Walk }
 
@@ -164,4 +166,21 @@ pub fn picture_of(tab: BrowserTab, canvas: Str) -> List<TestColor> {
     (across, down) = ((F64(i % 12) + 0.53) / 12.0, (F64(i / 12) + 0.53) / 8.0)
     tab.color_at(css(canvas), across * box.width, down * box.height)
   })
+}
+
+// Opens the first screen with these outings saved and ended, in the order that they were played.
+pub fn open_with(plans: [Str], address: Str = "/") -> BrowserTab {
+  tab = open_blank_tab()
+  for i, plan in plans { tab.store(:local, "journal/{i + 1}", json.encode(sample(plan))) }
+  tab.visit(address)
+  tab.set_frame_rate(20)
+  tab
+}
+
+// The journal's outings, each as in "70% (4 of 7)".
+pub fn listed(tab: BrowserTab) -> List<Text> {
+  expect tab.is_visible("Your journal")
+  shares = tab.texts(css(".outings td:nth-child(2)"))
+  found = tab.texts(css(".outings td:nth-child(3)"))
+  List.filled_by(shares.size, i => "{shares[i]} ({found[i]})")
 }

@@ -5,6 +5,7 @@ import ./game
 import ./invite { Invite }
 import ./notes { Entry, tallies }
 import ./journal
+import ./journal_screen { JournalButton }
 import ./marks { Marks, Overlay }
 import ./outing { Outing, level_count, share_at }
 import ./score { seen_percent, surround_reach }
@@ -53,6 +54,7 @@ view Threshold(outing: Outing) {
       <button class="primary" on.click={if event.click_count < 2 { game.begin() }}>
         "Go in again"
       </button>
+      <JournalButton/>
       <Invite seed={game.origin.seed}/>
     </div>
   </section>

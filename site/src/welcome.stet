@@ -4,15 +4,18 @@ import ./best
 import ./clearing { Clearing }
 import ./forest
 import ./game
+import ./journal_screen { JournalButton }
 import ./marks { Marks }
 import ./outing { share_at }
 import ./seeds { Seeds }
 import ./trail
 
+// This outlasts the screen, so that it stays frozen after a visit to the journal.
+var is_frozen = Window.matches_media("(prefers-reduced-motion: reduce)")
+
 pub view Welcome() {
   var seed = Seeds.fresh()
   var figures_shown = 0
-  var is_frozen = Window.matches_media("(prefers-reduced-motion: reduce)")
   var is_lit = false
 
   live marks = if @is_lit {
@@ -84,13 +87,16 @@ pub view Welcome() {
         <button class.primary={game.unfinished is none} on.click={game.begin()}>
           "Enter the forest"
         </button>
-        <button on.click={@is_frozen = not @is_frozen}>
-          if @is_frozen {
-            <Icon name={icons.play}/>"Let it move"
-          } else {
-            <Icon name={icons.pause}/>"Freeze it"
-          }
-        </button>
+        <div class="side-by-side">
+          <button on.click={@is_frozen = not @is_frozen}>
+            if @is_frozen {
+              <Icon name={icons.play}/>"Let it move"
+            } else {
+              <Icon name={icons.pause}/>"Freeze it"
+            }
+          </button>
+          <JournalButton/>
+        </div>
       </div>
       <small>
         "Two finds in a row clear a level, and three misses end the outing. Deeper levels fill the picture with a fine flicker."

@@ -1,0 +1,85 @@
+// The journal, which lists the player's outings and says what they show together.
+import fields
+import icons { Icon }
+import locale
+import extra/data_table
+import ./game
+import ./journal { Listed, listed_count }
+
+// It lies over the first screen or the results, which are still there when it's closed.
+pub var is_open = false
+
+pub view JournalButton() {
+  <button id="open-journal" on.click={@is_open = true}>
+    <Icon name={icons.notebook_text}/>"Journal"
+  </button>
+}
+
+fn close() {
+  @is_open = false
+  Window.focus("open-journal")
+}
+
+fn carry_on() {
+  game.carry_on()
+  if game.phase is :painting | :revealed { @is_open = false }
+}
+
+pub view Journal() {
+  <main class="results journal">
+    <header>
+      <h2 class="headline" tabindex="-1" autofocus>"Your journal"</h2>
+      <button on.click={close()}><Icon name={icons.arrow_left}/>"Back"</button>
+    </header>
+    <Outings/>
+  </main>
+}
+
+data Row { number: Int, day: Text, share: Text, found: Text, is_unfinished: Bool }
+Row is fields.Fields
+
+fn row_of(listed: Listed, unfinished: Int?) -> Row {
+  outing = listed.kept.outing
+  Row {
+    number: listed.number,
+    day: locale.date(listed.kept.saved.day),
+    share: outing.least_share().map(share => "{share}%") else "Not measured",
+    found: "{outing.attempts.count(it => it.is_found)} of {outing.attempts.size}",
+    is_unfinished: listed.number == unfinished,
+  }
+}
+
+view Outings() {
+  live rows = journal.outings.map(it => row_of(it, journal.unfinished?.bookmark.number))
+  live columns = [
+    data_table.column("day", "Began", sortable: false),
+    data_table.column("share", "Result", sortable: false),
+    data_table.column("found", "Found", sortable: false),
+    data_table.actions_column("Open", width: 104),
+  ]
+
+  live table = data_table.table(@rows, row => "{row.number}", @columns)
+
+  <section class="box outings">
+    <h2>"Your outings"</h2>
+    if @rows.is_empty() {
+      <p class="lead">"There are none yet. An outing is noted here at its first reveal."</p>
+    } else {
+      <data_table.Table table={@table} label="Your outings, newest first" cards={false}>
+        view cell(row, field) {
+          match field {
+            "day" => {
+              "{row.day} "
+              if row.is_unfinished { <span class="badge">"Unfinished"</span> }
+            }
+            "share" | "found" => "{@table.cell_text(row, field)}"
+            else => if row.is_unfinished and game.unfinished is not none {
+              <button class="primary" on.click={carry_on()}>"Carry on"</button>
+            }
+          }
+        }
+      </data_table.Table>
+    }
+    <small>"The latest {listed_count} are kept, in this browser. Linked forests aren't."</small>
+  </section>
+}

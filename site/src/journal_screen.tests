@@ -1,0 +1,121 @@
+import json
+import test_tabs { css, open_blank_tab, open_tab, wait }
+import ./frames { KnownSeeds, known_seed }
+import ./helpers {
+  enter_at, go_on, listed, offer, open_with, play_figure, play_figures, play_outing, standing,
+}
+import ./samples { sample }
+import ./seeds { Seeds }
+
+with test_tabs, Seeds = KnownSeeds {}
+
+test "the journal opens from the first screen and from the results, and leads back there" {
+  set_time_limit(2m)
+  tab = open_with(["++---", "++++---"])
+  tab.click("Freeze it")
+  tab.press_in("Journal", "enter")
+  expect listed(tab) == ["70% (4 of 7)", "100% (2 of 5)"]
+    and tab.is_focused(css(".journal .headline"))
+  tab.press_in("Back", "enter")
+  expect tab.is_visible("Let it move") and tab.is_focused("Journal")
+
+  tab.click("Enter the forest")
+  play_outing(tab, "+-", seed: known_seed)
+  results = tab.texts(css(".results"))
+  tab.click("Journal")
+  expect listed(tab) == ["Not measured (1 of 2)", "70% (4 of 7)", "100% (2 of 5)"]
+  expect tab.texts(css(".outings td:first-child"))
+    == ["Mar 1, 2027", "Feb 14, 2027", "Feb 14, 2027"]
+  tab.click("Back")
+  expect tab.texts(css(".results")) == results
+}
+
+test "an outing's day is the player's own, and stays when it's carried on later" {
+  tab = open_blank_tab()
+  tab.set_time_zone("Pacific/Honolulu")
+  tab.visit("/")
+  tab.click("Enter the forest")
+  tab.visit("/")
+  tab.click("Journal")
+  wait(48h)
+  tab.click("Back")
+  tab.click("Carry on")
+  tab.click("I saw nothing")
+  tab.reload()
+  tab.click("Journal")
+  expect tab.texts(css(".outings td:first-child")) == ["Feb 28, 2027 Unfinished"]
+}
+
+test "entering the forest ends the unfinished outing, and the new one is listed at its first reveal" {
+  set_time_limit(2m)
+  tab = enter_at("/")
+  play_figures(tab, "+", seed: known_seed)
+  go_on(tab)
+  wait(2s)
+  tab.reload()
+  tab.click("Enter the forest")
+  reader = open_tab("/")
+  reader.click("Journal")
+  expect listed(reader) == ["Not measured (1 of 1)"] and reader.count(css(".outings .badge")) == 0
+
+  play_figure(tab, 0, false)
+  expect listed(reader) == ["Not measured (0 of 1)", "Not measured (1 of 1)"]
+  expect reader.texts(css(".outings tr:first-child .badge")) == ["Unfinished"]
+}
+
+test "the unfinished outing offers only to carry on, and on a link's page not even that" {
+  tab = enter_at("/")
+  play_figures(tab, "+", seed: known_seed)
+  tab.visit("/?forest=7")
+  tab.click("Journal")
+  expect listed(tab) == ["Not measured (1 of 1)"] and tab.is_visible("Unfinished")
+  expect tab.count(css(".outings :is(button, a)")) == 0
+
+  tab.visit("/")
+  tab.click("Journal")
+  expect tab.texts(css(".outings :is(button, a)")) == ["Carry on"]
+  tab.click("Carry on")
+  expect tab.is_visible("You found the stag.") and standing(tab) == ("100%", 1, 3)
+}
+
+test "a best from before there was a journal stays, and the journal is empty" {
+  tab = open_blank_tab()
+  tab.store(:local, "best", `{"least_share":35}`)
+  tab.visit("/")
+  expect tab.texts(css(".best")) == ["Your best so far is 35% shared motion."]
+  tab.click("Journal")
+  expect listed(tab) == [] and tab.has_text(css(".outings"), "There are none yet.")
+}
+
+test "a damaged outing is left out, and the others stay" {
+  tab = open_with(["++---", "+---", "++++---"])
+  tab.store(:local, "journal/2", each(`{"day":`, json.encode(sample("----"))))
+  tab.store(:local, each("journal/03", "journal/oak", "journal/bookmark"), json.encode(sample("+")))
+  tab.reload()
+  tab.click("Journal")
+  expect listed(tab) == ["70% (4 of 7)", "100% (2 of 5)"]
+}
+
+test "a damaged outing can't be carried on as if it had revealed nothing" {
+  tab = enter_at("/")
+  play_figures(tab, "-")
+  tab.store(:local, "journal/1", "moss")
+  tab.reload()
+  expect offer(tab) == "nothing"
+}
+
+test "the oldest of 20 drops out at a new outing's first reveal, and the best stays" {
+  set_time_limit(2m)
+  tab = open_with(["++++++"] + List.filled(20, "++---"))
+  tab.store(:local, "journal/9", "damaged, so it takes no place")
+  tab.store(:local, "best", `{"least_share":50}`)
+  tab.click("Enter the forest")
+  reader = open_tab("/")
+  reader.click("Journal")
+  expect listed(reader) == List<Text>.filled(19, "100% (2 of 5)") + ["50% (6 of 6)"]
+
+  play_outing(tab, "++---", seed: known_seed)
+  expect listed(reader) == List<Text>.filled(20, "100% (2 of 5)")
+  expect tab.stored(:local, "journal/1") is none and tab.stored(:local, "journal/2") is not none
+  expect tab.texts(css(".best")) == ["Your best so far is 50%."]
+}
