@@ -5,6 +5,7 @@ import locale
 import extra/data_table
 import ./game
 import ./journal { Listed, listed_count }
+import ./results { PastResults }
 
 // It lies over the first screen or the results, which are still there when it's closed.
 pub var is_open = false
@@ -26,13 +27,32 @@ fn carry_on() {
 }
 
 pub view Journal() {
-  <main class="results journal">
-    <header>
-      <h2 class="headline" tabindex="-1" autofocus>"Your journal"</h2>
-      <button on.click={close()}><Icon name={icons.arrow_left}/>"Back"</button>
-    </header>
-    <Outings/>
-  </main>
+  var chosen: Listed? = none
+
+  fn put_back(number: Int) {
+    @chosen = none
+    Window.focus("outing-{number}")
+  }
+
+  if @chosen is some(listed) {
+    <main class="results journal">
+      <header>
+        <h2 class="headline">"Your outing of {locale.date(listed.kept.saved.day)}"</h2>
+        <button on.click={put_back(listed.number)}>
+          <Icon name={icons.arrow_left}/>"Back to the journal"
+        </button>
+      </header>
+      <PastResults kept={listed.kept}/>
+    </main>
+  } else {
+    <main class="results journal">
+      <header>
+        <h2 class="headline" tabindex="-1" autofocus>"Your journal"</h2>
+        <button on.click={close()}><Icon name={icons.arrow_left}/>"Back"</button>
+      </header>
+      <Outings on.choose={@chosen = journal.outings.first_where(it => it.number == value)}/>
+    </main>
+  }
 }
 
 data Row { number: Int, day: Text, share: Text, found: Text, is_unfinished: Bool }
@@ -49,7 +69,7 @@ fn row_of(listed: Listed, unfinished: Int?) -> Row {
   }
 }
 
-view Outings() {
+view Outings(on.choose: Int) {
   live rows = journal.outings.map(it => row_of(it, journal.unfinished?.bookmark.number))
   live columns = [
     data_table.column("day", "Began", sortable: false),
@@ -73,7 +93,15 @@ view Outings() {
               if row.is_unfinished { <span class="badge">"Unfinished"</span> }
             }
             "share" | "found" => "{@table.cell_text(row, field)}"
-            else => if row.is_unfinished and game.unfinished is not none {
+            else => if not row.is_unfinished {
+              <button
+                id="outing-{row.number}"
+                aria-label="Results of {row.day}: {row.share}, {row.found} found"
+                on.click={on.choose(row.number)}
+              >
+                "Results"
+              </button>
+            } else if game.unfinished is not none {
               <button class="primary" on.click={carry_on()}>"Carry on"</button>
             }
           }

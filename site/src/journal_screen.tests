@@ -1,8 +1,9 @@
 import json
-import test_tabs { css, open_blank_tab, open_tab, wait }
+import test_tabs { BrowserTab, TestColor, becomes_true, css, open_blank_tab, open_tab, wait }
 import ./frames { KnownSeeds, known_seed }
 import ./helpers {
-  enter_at, go_on, listed, offer, open_with, play_figure, play_figures, play_outing, standing,
+  enter_at, go_on, listed, offer, open_with, picture_of, says_luck, play_figure, play_figures,
+  play_outing, standing,
 }
 import ./samples { sample }
 import ./seeds { Seeds }
@@ -118,4 +119,54 @@ test "the oldest of 20 drops out at a new outing's first reveal, and the best st
   expect listed(reader) == List<Text>.filled(20, "100% (2 of 5)")
   expect tab.stored(:local, "journal/1") is none and tab.stored(:local, "journal/2") is not none
   expect tab.texts(css(".best")) == ["Your best so far is 50%."]
+}
+
+// What the results show of an outing, with its pictures and its link.
+fn report_of(tab: BrowserTab) -> (List<Text>, List<TestColor>, Text?) {
+  pictures =
+    List.filled_by(tab.count(css(".notes canvas")), i => ".notes li:nth-child({i + 1}) canvas")
+  tab.set_clipboard("")
+  tab.click("Copy a link to these figures")
+  expect becomes_true(1s, () => tab.is_visible("Link copied"))
+  (
+    tab.texts(css(".threshold :is(strong, .lead, .best), .tallies, .notes")),
+    pictures.flat_map(picture => picture_of(tab, picture)),
+    tab.copied(),
+  )
+}
+
+test "an outing that was carried on is listed once, and shows the same results again" {
+  set_time_limit(3m)
+  tab = enter_at("/")
+  play_figures(tab, "++-+", seed: known_seed)
+  tab.reload()
+  tab.click("Carry on")
+  go_on(tab)
+  play_figure(tab, 4, true, seed: known_seed)
+  go_on(tab, label: "Finish here")
+  report = report_of(tab)
+  expect report.1.size == 5 * 96 and report.2 is some(link) and link.ends_with("/?forest=5")
+
+  tab.reload()
+  tab.click("Journal")
+  expect listed(tab) == ["70% (4 of 5)"]
+  tab.click(css(".outings button"))
+  expect report_of(tab) == report and tab.is_visible("Your outing of Mar 1, 2027")
+}
+
+test "each ended outing opens its own results, by keyboard too, beside a damaged one" {
+  tab = open_with(["++---", "+---", "++++---"])
+  tab.store(:local, "journal/2", "moss")
+  tab.store(:local, "journal/3", json.encode(sample("++++---", seed: 9)))
+  tab.click("Journal")
+  for (row, share, figures, seed) in [(1, "70%", 7, 9), (2, "100%", 5, 5)] {
+    button = css(".outings tr:nth-child({row}) button")
+    tab.press_in(button, "enter")
+    expect tab.texts(css(".threshold strong")) == [share] and tab.count(css(".notes li")) == figures
+    expect says_luck(tab) == (share == "100%")
+    tab.click("Copy a link to these figures")
+    expect becomes_true(1s, () => tab.copied()?.ends_with("/?forest={seed}") == true)
+    tab.press_in("Back to the journal", "enter")
+    expect tab.is_focused(button)
+  }
 }

@@ -6,21 +6,60 @@ import ./invite { Invite }
 import ./notes { Entry, tallies }
 import ./journal
 import ./journal_screen { JournalButton }
+import ./kept { Kept }
 import ./marks { Marks, Overlay }
 import ./outing { Outing, level_count, share_at }
-import ./score { seen_percent, surround_reach }
+import ./score { Sighting, seen_percent, surround_reach }
 import ./unkept { Unkept }
 
 pub view Results() {
   <main class="results">
-    <Threshold outing={game.outing}/>
-    <UnseenParts entries={game.entries}/>
-    <Chart attempts={game.outing.attempts}/>
-    <FieldNotes entries={game.entries}/>
+    <Report outing={game.outing} entries={game.entries}>
+      <Unkept/>
+      if not game.origin.is_fresh {
+        <small>"A linked forest doesn't count toward your best."</small>
+      }
+      <Standing/>
+      <div class="actions">
+        if journal.unfinished is not none {
+          <small class="ends">"“Go in again” ends your unfinished outing, and begins a new one."</small>
+        }
+        // The second half of a double click that opened the results mustn't close them.
+        <button class="primary" on.click={if event.click_count < 2 { game.begin() }}>
+          "Go in again"
+        </button>
+        <JournalButton/>
+        <Invite seed={game.origin.seed}/>
+      </div>
+    </Report>
   </main>
 }
 
-view Threshold(outing: Outing) {
+// The results of an outing from the journal.
+pub view PastResults(kept: Kept) {
+  live entries = kept.entries()
+
+  <Report outing={kept.outing} entries={@entries}>
+    <Standing/>
+    <div class="actions"><Invite seed={kept.saved.seed}/></div>
+  </Report>
+}
+
+// The children go under the result.
+view Report(outing: Outing, entries: [Entry], children: view()) {
+  <Threshold outing={outing}>children()</Threshold>
+  <UnseenParts sightings={entries.flat_map(entry => entry.sightings)}/>
+  <Chart attempts={outing.attempts}/>
+  <FieldNotes entries={entries}/>
+}
+
+view Standing() {
+  if best.least_share is some(share) {
+    <small class="best">"Your best so far is {share}%."</small>
+  }
+}
+
+view Threshold(outing: Outing, children: view()) {
   <section class="box threshold">
     <h2 tabindex="-1" autofocus>"The least shared motion you need"</h2>
     if outing.least_share() is some(share) {
@@ -37,26 +76,7 @@ view Threshold(outing: Outing) {
         "That takes two finds in a row. Try painting the body first, before its place fades from memory."
       </p>
     }
-    <Unkept/>
-    if not game.origin.is_fresh {
-      <small>"A linked forest doesn't count toward your best."</small>
-    }
-    if best.least_share is some(share) {
-      <small class="best">"Your best so far is {share}%."</small>
-    }
-    <div class="actions">
-      if journal.unfinished is not none {
-        <small class="ends">
-          "“Go in again” ends your unfinished outing, and begins a new one."
-        </small>
-      }
-      // The second half of a double click that opened the results mustn't close them.
-      <button class="primary" on.click={if event.click_count < 2 { game.begin() }}>
-        "Go in again"
-      </button>
-      <JournalButton/>
-      <Invite seed={game.origin.seed}/>
-    </div>
+    children()
   </section>
 }
 
@@ -69,11 +89,11 @@ fn beyond(outing: Outing) -> Text {
   "At {share}%, you found {tried.count(attempt => attempt.is_found)} of {tried.size}."
 }
 
-view UnseenParts(entries: [Entry]) {
+view UnseenParts(sightings: [Sighting]) {
   <section class="box">
     <h2>"What went unseen"</h2>
     <dl class="tallies">
-      for tally in tallies(entries.flat_map(entry => entry.sightings)) {
+      for tally in tallies(sightings) {
         <div>
           <dt>{tally.part.label}</dt>
           <dd>
