@@ -128,7 +128,7 @@ button.primary:not(:disabled):hover { background: #cdee7c }
 .headline { font-size: 2.1rem; text-wrap: balance; line-height: 1.12 }
 .lead { color: var(--faint); font-size: 1.02rem; line-height: 1.5 }
 .actions { display: grid; gap: 0.5rem; margin-top: auto }
-.best { color: var(--inside) }
+.best, .usual { color: var(--inside) }
 .notice { padding: 0.5rem 0.75rem; border: 1px dashed rgb(132 200 255 / 0.55); border-radius: var(--radius); color: var(--missed) }
 .notice:focus { outline: none; scroll-margin-top: 100dvh }
 .side-by-side { display: flex; gap: 0.5rem }
@@ -246,6 +246,9 @@ button.primary:not(:disabled):hover { background: #cdee7c }
 
 .journal > header { display: flex; grid-column: 1 / -1; flex-wrap: wrap; align-items: center; justify-content: space-between; gap: 0.5rem 1rem }
 .journal > header h2 { font-size: 2.1rem }
+.threshold strong span { font-size: 2rem }
+.rates .tallies .gauge span { background: var(--faint) }
+.rates .tallies .found .gauge span { background: var(--inside) }
 .outings { grid-column: 1 / -1; min-width: 0 }
 
 /* In a short window, the panel's main button stays in reach while the rest of it scrolls. */

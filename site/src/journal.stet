@@ -7,6 +7,7 @@ import time { Date }
 import ./bookmark { Bookmark, Number, Unfinished }
 import ./kept { Kept, SavedOuting }
 import ./notes { Entry }
+import ./pool { Pool }
 
 pub const listed_count = 20
 
@@ -21,6 +22,7 @@ pub data Listed { key number: Number, text: Text, kept: Kept }
 // The newest is first.
 pub var outings = read_outings([])
 pub var unfinished = read_unfinished(@outings)
+pub live pool = Pool.of(@outings.map(it => it.kept.outing))
 
 // Whether the browser refused this tab's latest save.
 pub var has_failed = false

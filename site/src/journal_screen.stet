@@ -5,7 +5,9 @@ import locale
 import extra/data_table
 import ./game
 import ./journal { Listed, listed_count }
-import ./results { PastResults }
+import ./pool { pooled, pooled_count }
+import ./results { BestLine, PastResults, UnseenParts }
+import ./usual { Rates, UsualNeed }
 
 // It lies over the first screen or the results, which are still there when it's closed.
 pub var is_open = false
@@ -28,6 +30,9 @@ fn carry_on() {
 
 pub view Journal() {
   var chosen: Listed? = none
+  live sightings = pooled(journal.outings).flat_map(it => {
+    it.kept.entries().flat_map(entry => entry.sightings)
+  })
 
   fn put_back(number: Int) {
     @chosen = none
@@ -47,9 +52,19 @@ pub view Journal() {
   } else {
     <main class="results journal">
       <header>
-        <h2 class="headline" tabindex="-1" autofocus>"Your journal"</h2>
+        <hgroup>
+          <h2 class="headline" tabindex="-1" autofocus>"Your journal"</h2>
+          <p class="lead">
+            "One outing is a poor measure, so this pools every figure of your latest {pooled_count}."
+          </p>
+        </hgroup>
         <button on.click={close()}><Icon name={icons.arrow_left}/>"Back"</button>
       </header>
+      <UsualNeed pool={journal.pool}><BestLine/></UsualNeed>
+      if not journal.outings.is_empty() {
+        <Rates pool={journal.pool}/>
+        <UnseenParts sightings={@sightings}/>
+      }
       <Outings on.choose={@chosen = journal.outings.first_where(it => it.number == value)}/>
     </main>
   }

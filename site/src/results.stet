@@ -11,6 +11,7 @@ import ./marks { Marks, Overlay }
 import ./outing { Outing, level_count, share_at }
 import ./score { Sighting, seen_percent, surround_reach }
 import ./unkept { Unkept }
+import ./usual { UsualLine }
 
 pub view Results() {
   <main class="results">
@@ -19,7 +20,8 @@ pub view Results() {
       if not game.origin.is_fresh {
         <small>"A linked forest doesn't count toward your best."</small>
       }
-      <Standing/>
+      <BestLine/>
+      <UsualLine/>
       <div class="actions">
         if journal.unfinished is not none {
           <small class="ends">"“Go in again” ends your unfinished outing, and begins a new one."</small>
@@ -40,7 +42,8 @@ pub view PastResults(kept: Kept) {
   live entries = kept.entries()
 
   <Report outing={kept.outing} entries={@entries}>
-    <Standing/>
+    <BestLine/>
+    <UsualLine/>
     <div class="actions"><Invite seed={kept.saved.seed}/></div>
   </Report>
 }
@@ -53,7 +56,7 @@ view Report(outing: Outing, entries: [Entry], children: view()) {
   <FieldNotes entries={entries}/>
 }
 
-view Standing() {
+pub view BestLine() {
   if best.least_share is some(share) {
     <small class="best">"Your best so far is {share}%."</small>
   }
@@ -89,8 +92,8 @@ fn beyond(outing: Outing) -> Text {
   "At {share}%, you found {tried.count(attempt => attempt.is_found)} of {tried.size}."
 }
 
-view UnseenParts(sightings: [Sighting]) {
-  <section class="box">
+pub view UnseenParts(sightings: [Sighting]) {
+  <section class="box unseen-parts">
     <h2>"What went unseen"</h2>
     <dl class="tallies">
       for tally in tallies(sightings) {

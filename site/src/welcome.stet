@@ -9,6 +9,7 @@ import ./marks { Marks }
 import ./outing { share_at }
 import ./seeds { Seeds }
 import ./trail
+import ./usual { UsualLine }
 
 // This outlasts the screen, so that it stays frozen after a visit to the journal.
 var is_frozen = Window.matches_media("(prefers-reduced-motion: reduce)")
@@ -75,6 +76,7 @@ pub view Welcome() {
         if best.least_share is some(share) {
           <small class="best">"Your best so far is {share}% shared motion."</small>
         }
+        <UsualLine/>
         if game.unfinished is some(left) {
           <p id="left-at">
             "You left an outing on figure {left.bookmark.figures_met}, at {share_at(left.level())}% shared motion."
