@@ -3,6 +3,7 @@ import fields
 import icons { Icon }
 import locale
 import extra/data_table
+import ./chart { History }
 import ./game
 import ./journal { Listed, listed_count }
 import ./pool { pooled, pooled_count }
@@ -30,9 +31,8 @@ fn carry_on() {
 
 pub view Journal() {
   var chosen: Listed? = none
-  live sightings = pooled(journal.outings).flat_map(it => {
-    it.kept.entries().flat_map(entry => entry.sightings)
-  })
+  live sightings =
+    pooled(journal.outings).flat_map(it => { it.kept.entries().flat_map(entry => entry.sightings) })
 
   fn put_back(number: Int) {
     @chosen = none
@@ -64,6 +64,7 @@ pub view Journal() {
       if not journal.outings.is_empty() {
         <Rates pool={journal.pool}/>
         <UnseenParts sightings={@sightings}/>
+        <History outings={journal.outings.map(it => it.kept.outing).reversed()}/>
       }
       <Outings on.choose={@chosen = journal.outings.first_where(it => it.number == value)}/>
     </main>

@@ -170,3 +170,16 @@ test "each ended outing opens its own results, by keyboard too, beside a damaged
     expect tab.is_focused(button)
   }
 }
+
+test "the chart has each listed outing at its result, from the oldest to the newest" {
+  tab = open_with(["++++++", "+---", "++---"] + List.filled(8, "++++"))
+  tab.click("Journal")
+  expect tab.count(css(".chart circle")) == 11
+  for i, label in ["50%", "None", "100%", "70%"] {
+    (dot, next) =
+      (css(".chart circle:nth-of-type({i + 1})"), css(".chart circle:nth-of-type({i + 2})"))
+    expect tab.attribute(dot, "cy") == tab.attribute(css(".chart text", text: label), "y")
+    expect (tab.attribute(dot, "class") == "found") == (label != "None")
+    expect tab.bounding_box(dot).x < tab.bounding_box(next).x
+  }
+}
