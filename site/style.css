@@ -244,7 +244,7 @@ button.primary:not(:disabled):hover { background: #cdee7c }
 
 /* The journal */
 
-.journal > header { display: flex; grid-column: 1 / -1; flex-wrap: wrap; align-items: center; justify-content: space-between; gap: 0.5rem 1rem }
+.journal > header, .outings footer { display: flex; grid-column: 1 / -1; flex-wrap: wrap; align-items: center; justify-content: space-between; gap: 0.5rem 1rem }
 .journal > header h2 { font-size: 2.1rem }
 .threshold strong span { font-size: 2rem }
 .rates .tallies .gauge span { background: var(--faint) }

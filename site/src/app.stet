@@ -1,4 +1,5 @@
 import storage
+import widgets/dialog
 import ./best
 import ./game
 import ./invite { BrowserCopier, Copier }
@@ -28,7 +29,10 @@ claim never uses Outing.record except [game.reveal_figure, Kept.of]
 claim before best.note(_) { game.origin.is_fresh }
 claim before journal.begin(seed) { game.origin.is_fresh and seed == game.origin.seed }
 claim before journal.save(_, _) { game.origin.is_fresh }
-claim never uses Storage.set except [best.note, journal.save]
+claim never uses Storage.set except [best.note, journal.save, journal.clear]
+
+// The journal is never cleared unasked.
+claim before journal.clear() { dialog.confirm returned true }
 
 with Seeds = RandomSeeds {}
 with Copier = BrowserCopier {}

@@ -138,6 +138,14 @@ pub fn save(entries: [Entry], figures_met: Size?) {
   drop_oldest()
 }
 
+// Removes every outing, even a damaged one. The bookmark goes first, since it would outlive its
+// outing as one that had revealed nothing.
+pub fn clear() {
+  _ = write(bookmark_key, none)
+  for number in saved_numbers() { _ = write(key_of(number), none) }
+  read_again()
+}
+
 // Removes the key if `text` is none. Returns false if the browser refused.
 fn write(key: Str, text: Str?) -> Bool {
   Storage.get(:local, key) == text or Storage.set(:local, key, text)

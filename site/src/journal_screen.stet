@@ -3,6 +3,7 @@ import fields
 import icons { Icon }
 import locale
 import extra/data_table
+import widgets/dialog
 import ./chart { History }
 import ./game
 import ./journal { Listed, listed_count }
@@ -27,6 +28,20 @@ fn close() {
 fn carry_on() {
   game.carry_on()
   if game.phase is :painting | :revealed { @is_open = false }
+}
+
+action ask_to_clear() {
+  skip if running
+
+  is_sure = await dialog.confirm(
+    "Clear the journal?",
+    detail: "This removes every outing, even an unfinished one, and can't be undone. Your best stays.",
+    accept: "Clear it",
+    decline: "Keep it",
+    is_destructive: true,
+  )
+
+  if is_sure { journal.clear() }
 }
 
 pub view Journal() {
@@ -124,6 +139,10 @@ view Outings(on.choose: Int) {
         }
       </data_table.Table>
     }
-    <small>"The latest {listed_count} are kept, in this browser. Linked forests aren't."</small>
+    <footer>
+      <small>"The latest {listed_count} are kept, in this browser. Linked forests aren't."</small>
+      <button on.click={ask_to_clear()}><Icon name={icons.trash_2}/>"Clear the journal"</button>
+    </footer>
+    <dialog.ConfirmDialog/>
   </section>
 }

@@ -183,3 +183,33 @@ test "the chart has each listed outing at its result, from the oldest to the new
     expect tab.bounding_box(dot).x < tab.bounding_box(next).x
   }
 }
+
+test "clearing asks first, and then removes every outing but not the best" {
+  set_time_limit(2m)
+  tab = open_with(["++++++", "++---", "++---"])
+  tab.store(:local, "best", `{"least_share":50}`)
+  tab.store(:local, "journal/0", "moss")
+  tab.click("Enter the forest")
+  play_figures(tab, "-")
+  tab.reload()
+  expect tab.count(css(".usual")) == 1
+  tab.click("Journal")
+  saved = tab.stored_keys(:local)
+
+  tab.click("Clear the journal")
+  tab.click("Keep it")
+  tab.press_in("Clear the journal", "enter")
+  tab.press("escape")
+  expect listed(tab).size == 4 and tab.stored_keys(:local) == saved
+
+  tab.click("Clear the journal")
+  tab.click("Clear it")
+  expect listed(tab) == [] and tab.texts(css(".threshold strong")) == ["Not measured yet"]
+  expect tab.stored_keys(:local) == ["best"]
+  tab.click("Back")
+  for _ in 0..2 {
+    expect offer(tab) == "nothing"
+    expect tab.texts(css(".best, .usual")) == ["Your best so far is 50% shared motion."]
+    tab.reload()
+  }
+}

@@ -112,3 +112,14 @@ test "an outing that isn't being kept still ends when another tab begins one" {
   _ = enter_at("/")
   expect was_sent_back(first, :replaced)
 }
+
+test "clearing the journal in another tab ends the outing, which doesn't come back" {
+  first = enter_at("/")
+  if each(false, true) { play_figures(first, "-") }
+  second = open_tab("/")
+  second.click("Journal")
+  second.click("Clear the journal")
+  second.click("Clear it")
+  wait(6s)
+  expect was_sent_back(first, :ended) and offer(first) == "nothing" and saved_texts(first) == []
+}
