@@ -249,7 +249,32 @@ button.primary:not(:disabled):hover { background: #cdee7c }
 .threshold strong span { font-size: 2rem }
 .rates .tallies .gauge span { background: var(--faint) }
 .rates .tallies .found .gauge span { background: var(--inside) }
+.journal .tallies dd { grid-template-columns: 1fr 5.5rem }
+
 .outings { grid-column: 1 / -1; min-width: 0 }
+.outings :is(div, table, thead, tr, th, td) { background: none }
+.outings table { width: 100%; min-width: 0; table-layout: auto }
+.outings :is(th, td) { padding: 0.3rem 0.4rem 0.3rem 0; border-color: var(--line); white-space: normal }
+.outings :is(th, td):last-child { padding-right: 0.2rem }
+.outings th { color: var(--faint) }
+.outings td:first-child span:first-child { margin-right: 0.3rem }
+.outings .badge { margin: 0; background: rgb(255 207 92 / 0.15); color: var(--inside) }
+
+dialog.confirm { border: 1px solid var(--line); background: #102015; color: var(--ink) }
+dialog.confirm p { margin-top: 0.5rem; color: var(--faint) }
+dialog.confirm button.danger { background: #a3304f; color: #fff }
+
+/* In three columns, the list goes beside the chart. */
+@media (min-width: 984px) {
+  .chart + .outings { grid-column: span 2 }
+  .chart:has(+ .outings) { align-self: start }
+}
+
+@media (max-width: 420px) {
+  .results .box.outings { padding-inline: 0.6rem }
+  .outings :is(th, td, td button) { font-size: 0.85rem }
+  .outings td button { padding-inline: 0.5rem }
+}
 
 /* In a short window, the panel's main button stays in reach while the rest of it scrolls. */
 @media (max-height: 760px) and (max-aspect-ratio: 1), (max-height: 600px) {

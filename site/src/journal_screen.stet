@@ -106,7 +106,7 @@ view Outings(on.choose: Int) {
     data_table.column("day", "Began", sortable: false),
     data_table.column("share", "Result", sortable: false),
     data_table.column("found", "Found", sortable: false),
-    data_table.actions_column("Open", width: 104),
+    data_table.actions_column("Open", width: 92),
   ]
 
   live table = data_table.table(@rows, row => "{row.number}", @columns)
@@ -120,7 +120,7 @@ view Outings(on.choose: Int) {
         view cell(row, field) {
           match field {
             "day" => {
-              "{row.day} "
+              <span>"{row.day} "</span>
               if row.is_unfinished { <span class="badge">"Unfinished"</span> }
             }
             "share" | "found" => "{@table.cell_text(row, field)}"

@@ -1,6 +1,6 @@
 // Tries each screen in windows of many shapes, on both sides of each size where the styles change.
 import test_tabs { BoundingBox, BrowserTab, css, open_tab }
-import ./helpers { cell, drag_through, enter_forest, paint_disc, wait_for_stop }
+import ./helpers { cell, drag_through, enter_forest, open_with, paint_disc, wait_for_stop }
 
 with test_tabs
 
@@ -47,9 +47,21 @@ fn can_use_all(tab: BrowserTab, window: BoundingBox) -> Bool {
 }
 
 // A blob gets the longest verdict.
-type Screen = welcome | painting | verdict | blob_verdict
+type Screen = welcome | sent_back | painting | carried_on | verdict | blob_verdict
 
 fn open_screen(screen: Screen) -> BrowserTab {
+  if screen is :sent_back | :carried_on {
+    tab = open_with(["++++", "++++", "++++"])
+    tab.store(:local, "best", `{"least_share":70}`)
+    tab.click("Freeze it")
+    tab.click("Enter the forest")
+    other = open_tab("/")
+    other.click("Carry on")
+    other.close()
+    if screen == :carried_on { tab.click("Carry on") }
+    return tab
+  }
+
   if screen == :blob_verdict {
     tab = enter_forest()
     wait_for_stop(tab)
@@ -87,4 +99,29 @@ test "in any window, the whole clearing shows, every button is in reach, and not
   }
 
   expect unusable == []
+}
+
+test "at any width, nothing in the journal is cut off or runs off the side" {
+  set_time_limit(2m)
+  tab = open_with(["+-+-" + "+".repeat(16), "+---", "++++"])
+  tab.click("Enter the forest")
+  tab.reload()
+  tab.click("Carry on")
+  tab.click("I saw nothing")
+  tab.reload()
+  tab.click("Journal")
+  for width in widths[..] + [421, 983, 984] {
+    tab.resize(width, 640)
+    expect not tab.overflows_horizontally(css("html, .box, .outings div, .outings td"))
+
+    tab.click("Clear the journal")
+    window = BoundingBox { x: 0, y: 0, width: F64(width), height: 640 }
+    expect is_within(tab.bounding_box(css("dialog")), window)
+    tab.click("Keep it")
+
+    tab.click(css(".outings tr:last-child button"))
+    expect not tab.overflows_horizontally(css("html, .box"))
+    expect is_within(tab.bounding_box("Back to the journal"), window)
+    tab.click("Back to the journal")
+  }
 }

@@ -64,23 +64,27 @@ pub view Welcome() {
         <p class="notice" role="alert" tabindex="-1" autofocus>{loss.reason}</p>
       }
       <h2 class="headline">"Something is standing in this moss."</h2>
-      <p class="lead">
-        "It matches the forest speckle for speckle, so no screenshot can show it. It exists only while it moves."
-      </p>
-      <ol class="steps">
-        <li><b>"Watch"</b>" it walk a few steps."</li>
-        <li><b>"Paint"</b>" where it stopped, antlers and all."</li>
-        <li><b>"Go deeper,"</b>" where fewer flecks move together."</li>
-      </ol>
+      // Someone who has an outing to carry on knows how to play, and needs the room.
+      if game.unfinished is some(left) {
+        <p id="left-at">
+          "You left an outing on figure {left.bookmark.figures_met}, at {share_at(left.level())}% shared motion."
+        </p>
+      } else {
+        <p class="lead">
+          "It matches the forest speckle for speckle, so no screenshot can show it. It exists only while it moves."
+        </p>
+        <ol class="steps">
+          <li><b>"Watch"</b>" it walk a few steps."</li>
+          <li><b>"Paint"</b>" where it stopped, antlers and all."</li>
+          <li><b>"Go deeper,"</b>" where fewer flecks move together."</li>
+        </ol>
+      }
       <div class="actions">
         if best.least_share is some(share) {
           <small class="best">"Your best so far is {share}% shared motion."</small>
         }
         <UsualLine/>
-        if game.unfinished is some(left) {
-          <p id="left-at">
-            "You left an outing on figure {left.bookmark.figures_met}, at {share_at(left.level())}% shared motion."
-          </p>
+        if game.unfinished is not none {
           <button class="primary" aria-describedby="left-at" on.click={game.carry_on()}>
             "Carry on"
           </button>
