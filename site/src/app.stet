@@ -40,7 +40,11 @@ with Copier = BrowserCopier {}
 view Page() {
   live other_tabs = storage.watch(journal.prefix, on.outside_change: game.hear_other_tab())
 
-  <div class="app dark" class.reading={game.phase == :results or journal_screen.is_open} on.keydown={toolbox.hear(event)}>
+  <div
+    class="app dark"
+    class.reading={game.phase == :results or journal_screen.is_open}
+    on.keydown={toolbox.hear(event)}
+  >
     <header class="bar">
       <h1>"Only When They " <em>"Move"</em></h1>
       if game.phase is not :welcome | :results { <Progress outing={game.outing}/> }

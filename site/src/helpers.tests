@@ -171,7 +171,10 @@ pub fn picture_of(tab: BrowserTab, canvas: Str) -> List<TestColor> {
 // Opens the first screen with these outings saved and ended, in the order that they were played.
 pub fn open_with(plans: [Str], address: Str = "/") -> BrowserTab {
   tab = open_blank_tab()
-  for i, plan in plans { tab.store(:local, "journal/{i + 1}", json.encode(sample(plan))) }
+  for i, plan in plans {
+    tab.store(:local, "journal/{i + 1}", json.encode(sample(plan)))
+  }
+
   tab.visit(address)
   tab.set_frame_rate(20)
   tab

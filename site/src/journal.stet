@@ -106,9 +106,9 @@ pub fn take_over() -> Unfinished? {
 }
 
 pub table Loss | reason: Str {
-  carried_on | "Your outing has been carried on in another tab, so it has stopped in this one."
-  replaced | "Another tab has begun a new outing, which ended the one in this tab."
-  ended | "Another tab has ended your outing, or cleared the journal."
+  carried_on   | "Your outing has been carried on in another tab, so it has stopped in this one."
+  replaced     | "Another tab has begun a new outing, which ended the one in this tab."
+  ended        | "Another tab has ended your outing, or cleared the journal."
 }
 
 // Lets go of this tab's outing if another tab has taken it, and says how. It reads the storage

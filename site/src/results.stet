@@ -24,7 +24,9 @@ pub view Results() {
       <UsualLine/>
       <div class="actions">
         if journal.unfinished is not none {
-          <small class="ends">"“Go in again” ends your unfinished outing, and begins a new one."</small>
+          <small class="ends">
+            "“Go in again” ends your unfinished outing, and begins a new one."
+          </small>
         }
         // The second half of a double click that opened the results mustn't close them.
         <button class="primary" on.click={if event.click_count < 2 { game.begin() }}>
