@@ -3,11 +3,11 @@ import widgets/dialog
 import ./best
 import ./game
 import ./invite { BrowserCopier, Copier }
-import ./notes { Entry }
 import ./journal
 import ./journal_screen { Journal }
 import ./kept { Kept }
 import ./motion { shuffle_for }
+import ./notes { Entry, judge }
 import ./outing { Outing }
 import ./play { Play }
 import ./progress { Progress }
@@ -20,16 +20,22 @@ import ./welcome { Welcome }
 // Nothing asks a walk for its figure's shape, except to move its flecks, to score it, to check its
 // saved score, to replay it once it's scored, and to show how the game works on the first screen.
 claim never uses Walk.flesh_at except [shuffle_for, Entry.new, Kept.of, Entry.outline_at, Welcome]
-claim never uses Entry.new except [game.reveal_figure, Kept.entries]
+claim never uses Entry.new except [judge, Kept.entries]
 
-// Only a reveal moves an outing on, or the reading back of one that was saved.
-claim never uses Outing.record except [game.reveal_figure, Kept.of]
+// Only a reveal moves the outing on, and `judge` does so by the verdict that it has just reached.
+// Kept has its own claims about an outing that's read back.
+claim never uses Outing.record except [judge, Kept.of]
+claim never uses judge except [game.reveal_figure]
 
 // Only an outing of fresh figures can change the best or the journal.
 claim before best.note(_) { game.origin.is_fresh }
 claim before journal.begin(seed) { game.origin.is_fresh and seed == game.origin.seed }
 claim before journal.save(_, _) { game.origin.is_fresh }
 claim never uses Storage.set except [best.note, journal.save, journal.clear]
+
+// A tab scores nothing unless it has just found that no other has taken its outing.
+claim before judge(_, _, _) { journal.let_go_if_lost returned none }
+claim before best.note(_) { journal.let_go_if_lost returned none }
 
 // The journal is never cleared unasked.
 claim before journal.clear() { dialog.confirm returned true }
@@ -39,6 +45,14 @@ with Copier = BrowserCopier {}
 
 view Page() {
   live other_tabs = storage.watch(journal.prefix, on.outside_change: game.hear_other_tab())
+
+  // A tab that was frozen, or that Back has brought again, has missed what the others wrote.
+  task catch_up {
+    loop {
+      await Window.wait_for(["visibilitychange", "pageshow"])
+      game.hear_other_tab()
+    }
+  }
 
   <div
     class="app dark"

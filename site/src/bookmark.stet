@@ -21,7 +21,7 @@ pub type Unfinished { pub readonly bookmark: Bookmark, pub readonly kept: Kept? 
   claim match @kept {
     none => @bookmark.figures_met == 1
     some(kept) => kept.saved.seed == @bookmark.seed
-      and kept.outing.lanterns_left() > 0
+      and not kept.outing.is_over()
       and 0 <= @bookmark.figures_met - kept.outing.attempts.size <= 1
   }
 

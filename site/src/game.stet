@@ -5,8 +5,7 @@ import ./easel
 import ./forest
 import ./invite
 import ./journal { Loss }
-import ./kept { Kept }
-import ./notes { Entry }
+import ./notes { Entry, judge }
 import ./origin { Origin }
 import ./outing { Attempt, Outing, share_at }
 import ./seeds { Seeds }
@@ -36,6 +35,14 @@ tested claim if @phase == :painting {
 // The ladder and the results tell of the same figures, with the same verdicts.
 tested claim @outing.attempts
   == @entries.map(entry => Attempt { level: entry.level, is_found: entry.score.is_found() })
+
+// What's saved is never behind the screen, so coming back gives nothing.
+tested claim if @origin.is_fresh and @phase is not :welcome | :results and not @outing.is_over() {
+  match journal.unfinished {
+    none => journal.has_failed
+    some(left) => left.outing() == @outing and left.is_at_verdict() == (@phase == :revealed)
+  }
+}
 
 pub fn begin() {
   // The player has seen where this forest's figures stop, so a second outing gets new ones.
@@ -112,18 +119,9 @@ task watch {
 pub action reveal_figure() {
   skip if running
 
-  // The outing moves on by the verdict that has just been reached.
-  claim before Outing.record(moved, is_found) {
-    any Entry.new returned entry {
-      entry.level == moved.level() and entry.score.is_found() == is_found
-    }
-  } except [Kept.of]
-
   if @phase != :painting or leave_if_lost() { return }
   easel.close()
-  entry = Entry(forest.walk, @outing.level(), easel.painting)
-  @outing.record(entry.score.is_found())
-  @entries.push(entry)
+  @entries.push(judge(edit @outing, forest.walk, easel.painting))
   if @origin.is_fresh and @outing.least_share() is some(share) { best.note(share) }
   move_to(:revealed)
   await sleep(500ms)

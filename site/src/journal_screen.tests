@@ -213,3 +213,13 @@ test "clearing asks first, and then removes every outing but not the best" {
     tab.reload()
   }
 }
+
+test "the list keeps the order of play, whatever the clock said" {
+  tab = open_with(["++", "+", "-"])
+  for (key, plan, day) in [("journal/1", "++", "9999-12-31"), ("journal/3", "-", "0001-01-01")] {
+    tab.store(:local, key, json.encode(sample(plan)).replace("2027-02-14", day))
+  }
+
+  tab.click("Journal")
+  expect listed(tab) == ["Not measured (0 of 1)", "Not measured (1 of 1)", "100% (2 of 2)"]
+}

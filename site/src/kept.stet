@@ -35,6 +35,12 @@ pub type Kept { pub readonly saved: SavedOuting, pub readonly outing: Outing }
     attempt.is_found == @saved.figures[i].score.is_found()
   }
 
+  // Each score is what its painting gets against that figure of the forest.
+  claim every i, figure in @saved.figures {
+    figure.score
+      == Score.of(Painting.unpacked(figure.paint), trail.walk_for(@saved.seed, i).final_outline())
+  }
+
 // Returns none if play couldn't have produced it.
 pub fn Kept.of(saved: SavedOuting) -> Kept? {
   claim if result is some(kept) { kept.saved == saved }
@@ -58,6 +64,7 @@ pub fn Kept.entries(self) -> List<Entry> {
   claim result.size == @outing.attempts.size
   claim every i, entry in result {
     entry.level == @outing.attempts[i].level
+      and entry.score == @saved.figures[i].score
       and entry.painting == Painting.unpacked(@saved.figures[i].paint)
   }
 

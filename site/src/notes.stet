@@ -1,5 +1,5 @@
 // What's noted about each figure once it has been revealed.
-import ./outing { Level }
+import ./outing { Attempt, Level, Outing }
 import ./outline { Outline }
 import ./painting { Painting }
 import ./parts { Part }
@@ -30,6 +30,19 @@ pub fn Entry.new(walk: Walk, level: Level, painting: Painting) -> Entry {
     score: Score.of(painting, outline),
     sightings: sightings(painting, outline),
   }
+}
+
+// Scores the painting, and moves the outing on by that verdict.
+pub fn judge(edit outing: Outing, walk: Walk, painting: Painting) -> Entry {
+  require not outing.is_over()
+  claim identical(result.walk, walk) and result.painting == painting
+  claim result.level == old outing.level()
+  claim outing.attempts
+    == old outing.attempts + [Attempt { level: result.level, is_found: result.score.is_found() }]
+
+  entry = Entry(walk, outing.level(), painting)
+  outing.record(entry.score.is_found())
+  entry
 }
 
 // Where the figure was at this tick, for a replay.

@@ -1,8 +1,8 @@
 import test_tabs { BrowserTab, css, open_tab, wait }
 import ./frames { KnownSeeds, known_seed }
 import ./helpers {
-  cell, drag_through, enter_at, enter_forest, figure, go_on, offer, paint_parts, play_figure,
-  play_figures, standing, wait_for_stop,
+  cell, drag_through, enter_at, enter_forest, figure, go_on, listed, offer, paint_parts,
+  play_figure, play_figures, standing, wait_for_stop,
 }
 import ./journal { Loss }
 import ./seeds { Seeds }
@@ -31,6 +31,8 @@ test "carrying on in a second tab takes the outing from the first" with Seeds = 
   second.click("I saw nothing")
   expect was_sent_back(first, :carried_on) and first.count(css("#surface")) == 0
   expect offer(first) == "figure 2, at 100%"
+  first.click("Journal")
+  expect listed(first) == ["Not measured (1 of 2)"] and first.is_visible("Unfinished")
 
   first.click("Carry on")
   expect first.is_visible("A lantern goes out. You have 2 left.")
@@ -122,4 +124,12 @@ test "clearing the journal in another tab ends the outing, which doesn't come ba
   second.click("Clear it")
   wait(6s)
   expect was_sent_back(first, :ended) and offer(first) == "nothing" and saved_texts(first) == []
+}
+
+test "a tab that was frozen goes back to the first screen as soon as it shows again" {
+  tab = enter_at("/")
+  tab.hide()
+  tab.store(:local, "journal/bookmark", none, is_heard: false)
+  tab.show()
+  expect was_sent_back(tab, :ended)
 }

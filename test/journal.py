@@ -1,0 +1,140 @@
+#!/usr/bin/env python3
+"""Tries the journal in the built site: at its largest, and with two tabs that act at the same moment."""
+
+import base64
+import json
+import time
+
+from chromium import COLUMNS, ROWS, Tab, open_tab
+
+LONGEST_PLAN = "+-+-" + "+" * 16
+
+# At the verdict on a blank painting, the figure's cells are blue.
+READ_FIGURE = """(columns, rows) => {
+  const canvas = document.querySelector('#marks'), size = canvas.width / columns
+  const { data } = canvas.getContext('2d').getImageData(0, 0, canvas.width, canvas.height)
+  return Array.from({ length: columns * rows }, (_, cell) => {
+    const x = (cell % columns + 0.5) * size, y = (Math.floor(cell / columns) + 0.5) * size
+    return data[4 * (y * canvas.width + x) + 2] > 200
+  })
+}"""
+
+# It polls by messages, since a timer runs late in a tab that isn't in front.
+CLICK_AT = """(label, time) => {
+  const button = [...document.querySelectorAll('button')].find(it => it.innerText.trim() == label)
+  const { port1, port2 } = new MessageChannel()
+  window.pressed = new Promise(done => {
+    port1.onmessage = () => Date.now() < time ? port2.postMessage(0) : done(button.click())
+    port2.postMessage(0)
+  })
+}"""
+
+
+def outing(figures, day=14):
+    return {"day": f"2027-02-{day:02}", "seed": 7, "figures": figures}
+
+
+def load(tab, saved):
+    """Opens the first screen with just this in the storage, and returns the seconds that took."""
+    texts = {f"journal/{key}": json.dumps(value) for key, value in saved.items()}
+    tab.call("texts => { localStorage.clear(); Object.assign(localStorage, texts) }", texts)
+    tab.call("() => document.body.replaceChildren()")
+    start = time.monotonic()
+    tab.send("Page.reload")
+    tab.wait_for("Enter the forest")
+    return time.monotonic() - start
+
+
+def carry_on_after(tab, figures):
+    """Comes back to the next figure, stopped."""
+    bookmark = {"number": 1, "day": "2027-02-14", "seed": 7, "holder": ""}
+    saved = {"bookmark": {**bookmark, "figures_met": len(figures) + 1}}
+    load(tab, {**saved, 1: outing(figures)} if figures else saved)
+    tab.click("Carry on")
+    tab.wait_for("It has stopped.")
+
+
+def longest_outing(tab):
+    """Learns each figure's shape by giving it up, and then saves it as exactly painted, or blank."""
+    figures = []
+    for mark in LONGEST_PLAN:
+        carry_on_after(tab, figures)
+        tab.click("I saw nothing")
+        area = tab.verdict_counts()[2]
+        cells = tab.call(READ_FIGURE, COLUMNS, ROWS) if mark == "+" else []
+        bits = sum(1 << cell for cell, is_inside in enumerate(cells) if is_inside)
+        paint = base64.b64encode(bits.to_bytes(COLUMNS * ROWS // 8, "little")).decode()
+        score = {"inside": sum(cells), "outside": 0, "missed": area - sum(cells)}
+        figures.append({"paint": paint, "score": score})
+    return figures
+
+
+def texts(tab, selector):
+    return tab.call("it => [...document.querySelectorAll(it)].map(it => it.innerText)", selector)
+
+
+def try_largest_journal(tab, figures):
+    loading = load(tab, {number: outing(figures, day=number) for number in range(1, 21)})
+    assert texts(tab, ".usual") == ["Your usual need is 8% or less."]
+    start = time.monotonic()
+    tab.click("Journal")
+    print(f"The largest journal loads in {loading:.1f} s, and opens in {time.monotonic() - start:.1f} s.")
+    assert texts(tab, ".outings td:nth-child(3)") == ["18 of 20"] * 20
+    assert "20 of 200" in texts(tab, ".unseen-parts dd")
+    tab.click("Results")
+    assert len(texts(tab, ".notes li")) == 20 and texts(tab, ".threshold strong") == ["8%"]
+
+    # There's still room for the outing that pushes the oldest out.
+    for label in ["Back to the journal", "Back", "Enter the forest"]:
+        tab.click(label)
+    tab.wait_for("It has stopped.")
+    tab.click("I saw nothing")
+    keys = tab.call("() => Object.keys(localStorage)")
+    assert sorted(keys) == sorted(f"journal/{key}" for key in ["bookmark", *range(2, 22)]), keys
+    assert texts(tab, ".unkept") == []
+
+
+def saved_count(tab):
+    return tab.call("() => JSON.parse(localStorage['journal/1']).figures.length")
+
+
+def try_race(first, second, figures, lead_ms):
+    """One tab gives up figure 2 just as the other carries the outing on."""
+    first.send("Page.bringToFront")
+    carry_on_after(first, figures[:1])
+    second.send("Page.bringToFront")
+    second.send("Page.navigate", url=second.site)
+    second.wait_for("Carry on")
+    moment = time.time() * 1000 + 200
+    first.call(CLICK_AT, "I saw nothing", moment - lead_ms)
+    second.call(CLICK_AT, "Carry on", moment)
+    for tab in [first, second]:
+        tab.call("() => window.pressed")
+
+    # The tab that carried on has the outing, or neither does, and it has the miss if that was made.
+    first.wait_for("in another tab")
+    second.wait_until(
+        """() => {
+          const count = JSON.parse(localStorage['journal/1']).figures.length
+          const shows = words => document.body.innerText.includes(words)
+          return shows('in another tab') || shows(count == 1 ? 'It has stopped.' : 'You have 2 left.')
+        }"""
+    )
+    first.send("Page.bringToFront")
+    first.click("Carry on")
+    second.wait_for("in another tab")
+    count = saved_count(first)
+    assert count in (1, 2) and count == saved_count(second)
+    first.wait_for("It has stopped." if count == 1 else "You have 2 left.")
+    second.send("Page.navigate", url="about:blank")
+    return count
+
+
+with open_tab() as tab:
+    tab.send("Page.navigate", url=tab.site)
+    tab.wait_for("Enter the forest")
+    figures = longest_outing(tab)
+    try_largest_journal(tab, figures)
+    other = Tab(tab.browser, tab.site)
+    counts = [try_race(tab, other, figures, lead_ms) for lead_ms in [100, 20, 10, 5, 2, 0, -2, -5, -100]]
+    print(f"After each race, the outing had {counts} figures.")
