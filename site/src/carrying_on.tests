@@ -90,9 +90,10 @@ test "the third miss ends the outing, even if its results are never opened" {
 
 test "a double click on Carry on doesn't skip the verdict, and a later click goes on" {
   tab = enter_at("/")
-  tab.resize(360, 560)
+  tab.resize(360, 400)
   play_figures(tab, "-")
   tab.reload()
+  tab.scroll_by(css("#moss"), 0, -5000)
   pressed = tab.bounding_box("Carry on")
   tab.double_click("Carry on")
 

@@ -70,11 +70,11 @@ test "the unfinished outing offers only to carry on, and on a link's page not ev
   tab.visit("/?forest=7")
   tab.click("Journal")
   expect listed(tab) == ["Not measured (1 of 1)"] and tab.is_visible("Unfinished")
-  expect tab.count(css(".outings :is(button, a)")) == 0
+  expect tab.count(css(".outings tbody :is(button, a)")) == 0
 
   tab.visit("/")
   tab.click("Journal")
-  expect tab.texts(css(".outings :is(button, a)")) == ["Carry on"]
+  expect tab.texts(css(".outings tbody :is(button, a)")) == ["Carry on"]
   tab.click("Carry on")
   expect tab.is_visible("You found the stag.") and standing(tab) == ("100%", 1, 3)
 }
@@ -150,7 +150,7 @@ test "an outing that was carried on is listed once, and shows the same results a
   tab.reload()
   tab.click("Journal")
   expect listed(tab) == ["70% (4 of 5)"]
-  tab.click(css(".outings button"))
+  tab.click(css(".outings tbody button"))
   expect report_of(tab) == report and tab.is_visible("Your outing of Mar 1, 2027")
 }
 
