@@ -57,3 +57,13 @@ test "so is one that can't be read" {
 
   expect Kept.read(damaged) is none
 }
+
+// Saved outings are scored again as they're read, so a figure that changed would drop them all.
+test "a seed's figures are those that saved outings were scored against" {
+  cell_sums = List.filled_by(7, number => {
+    mask = trail.walk_for(5, number).final_outline().mask()
+    List.filled_by(mask.size, cell => if mask[cell] { cell } else { 0 }).sum()
+  })
+
+  expect cell_sums == [22449184, 31139638, 30829759, 26654071, 23243487, 15514297, 19858729]
+}
