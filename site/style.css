@@ -253,6 +253,7 @@ button.primary:not(:disabled):hover { background: #cdee7c }
 
 .outings { grid-column: 1 / -1; min-width: 0 }
 .outings :is(div, table, thead, tr, th, td) { background: none }
+.outings footer { margin-top: auto }
 .outings table { width: 100%; min-width: 0; table-layout: auto }
 .outings :is(th, td) { padding: 0.3rem 0.4rem 0.3rem 0; border-color: var(--line); white-space: normal }
 .outings :is(th, td):last-child { padding-right: 0.2rem }
@@ -264,9 +265,9 @@ dialog.confirm { border: 1px solid var(--line); background: #102015; color: var(
 dialog.confirm p { margin-top: 0.5rem; color: var(--faint) }
 dialog.confirm button.danger { background: #a3304f; color: #fff }
 
-/* In three columns, the list goes beside the chart. */
+/* In three columns, the list goes beside the box before it. */
 @media (min-width: 984px) {
-  .chart + .outings { grid-column: span 2 }
+  .outings { grid-column: span 2 }
   .chart:has(+ .outings) { align-self: start }
 }
 
