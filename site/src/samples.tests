@@ -6,6 +6,7 @@ import ./outing { Outing }
 import ./painting { Painting }
 import ./score { Score }
 import ./trail
+import ./walk { Walk }
 
 pub const sample_day = Date { year: 2027, month: 2, day: 14 }
 
@@ -30,4 +31,8 @@ pub fn sample(plan: Str, seed: Int = 5, day: Date = sample_day) -> SavedOuting {
   })
 
   SavedOuting { day, seed, figures }
+}
+
+pub fn first_walks(count: Size, seed: Int = 5) -> List<Walk> {
+  List.filled_by(count, number => trail.walk_for(seed, number))
 }
