@@ -29,7 +29,7 @@ claim never uses judge except [game.reveal_figure]
 
 // Only an outing of fresh figures can change the best or the journal.
 claim before best.note(_) { game.origin.is_fresh }
-claim before journal.begin(seed) { game.origin.is_fresh and seed == game.origin.seed }
+claim before journal.begin(seed) { game.origin.is_fresh and game.origin.trail == :seeded(seed) }
 claim before journal.save(_, _) { game.origin.is_fresh }
 claim never uses Storage.set except [best.note, journal.save, journal.clear]
 

@@ -1,6 +1,8 @@
-import test_tabs { BrowserTab, css, open_tab }
+import test_tabs { BrowserTab, becomes_true, css, open_tab }
 import ./frames { KnownSeeds, known_seed }
 import ./helpers { enter_at, enter_forest, go_on, play_figure, play_outing, says_luck }
+import ./link { code_of }
+import ./samples { first_walks }
 import ./seeds { Seeds }
 
 // So fresh figures are those of `known_seed`, which aren't the link's.
@@ -49,6 +51,21 @@ test "a linked forest sets no best, and the fresh figures after it do" {
   expect tab.address() == "/"
   play_outing(tab, "++", seed: known_seed)
   expect tab.texts(css(".best")) == ["Your best so far is 100%."] and not says_linked(tab)
+}
+
+test "nor does a link that spells out its figures, which is never saved and can be passed on" {
+  set_time_limit(2m)
+  address = "/?forest={code_of(:opening(first_walks(2, seed: 7)))}"
+  tab = enter_at(address)
+  play_outing(tab, "++-")
+  expect tab.texts(css(".notes h3")) == ["Stag, found", "Fox, found", "Moose, got away"]
+  expect tab.texts(css(".threshold strong")) == ["100%"] and says_linked(tab)
+  expect tab.stored_keys(:local) == []
+
+  tab.click("Copy a link to these figures")
+  expect becomes_true(1s, () => tab.copied()?.ends_with(address) == true)
+  tab.click("Go in again")
+  expect tab.address() == "/"
 }
 
 test "a linked forest doesn't better a saved best" {

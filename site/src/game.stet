@@ -29,7 +29,7 @@ pub live unfinished = if @origin.is_fresh { journal.unfinished } else { none }
 
 // The player paints the figure that will be scored, and its flecks have gone all the way.
 tested claim if @phase == :painting {
-  forest.walk == trail.walk_for(@origin.seed, @entries.size) and forest.tick == forest.walk.ticks
+  forest.walk == @origin.trail.walk(@entries.size) and forest.tick == forest.walk.ticks
 }
 
 // The ladder and the results tell of the same figures, with the same verdicts.
@@ -51,7 +51,7 @@ pub fn begin() {
   @loss = none
   @outing = Outing()
   @entries = []
-  if @origin.is_fresh { journal.begin(@origin.seed) }
+  if @origin.is_fresh and @origin.trail is :seeded(seed) { journal.begin(seed) }
   next_figure()
 }
 
@@ -64,7 +64,7 @@ pub fn carry_on() {
   @entries = left.entries()
   @is_back_at_figure = not left.is_at_verdict()
   easel.reset()
-  forest.place_stopped(trail.walk_for(@origin.seed, left.bookmark.figures_met - 1))
+  forest.place_stopped(@origin.trail.walk(left.bookmark.figures_met - 1))
   if @is_back_at_figure { easel.open() }
   move_to(if @is_back_at_figure { :painting } else { :revealed })
 }
@@ -100,7 +100,7 @@ fn move_to(next: Phase) {
 fn next_figure() {
   replay.stop()
   easel.reset()
-  forest.place(trail.walk_for(@origin.seed, @entries.size))
+  forest.place(@origin.trail.walk(@entries.size))
   @is_back_at_figure = false
   move_to(:watching)
 }

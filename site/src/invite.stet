@@ -1,6 +1,8 @@
 // A link that sets a friend the same figures.
 import browser
 import icons { Icon }
+import ./link { code_of }
+import ./trail { Trail }
 
 // The clipboard is behind a port of our own, since the one in a test's browser never refuses.
 pub port Copier {
@@ -26,9 +28,9 @@ pub fn drop_from_address() {
 
 type Stage = offered | copied | refused
 
-pub view Invite(seed: Int) {
+pub view Invite(trail: Trail) {
   var stage = Stage.offered
-  var link = "{window.location.origin}{window.location.pathname}?forest={seed}"
+  var link = "{window.location.origin}{window.location.pathname}?forest={code_of(trail)}"
 
   fn copy_link() {
     @stage = if await Copier.copy_text(@link) is :copied { :copied } else { :refused }

@@ -1,32 +1,35 @@
 // Where an outing's figures came from.
 import ./bookmark { Unfinished }
+import ./link
 import ./seeds { Seeds }
+import ./trail { Trail }
 
-// `seed` picks the figures. They're fresh if it was drawn here, and no other file can say so.
-pub type Origin { pub readonly seed: Int, pub readonly is_fresh: Bool }
+// The figures are fresh if their seed was drawn here, and no other file can say so.
+pub type Origin { pub readonly trail: Trail, pub readonly is_fresh: Bool }
+  claim if @is_fresh { @trail is :seeded(_) }
 
 pub fn Origin.fresh() -> Origin {
-  claim result.is_fresh and Seeds.fresh returned result.seed
+  claim result.is_fresh and result.trail is :seeded(seed) and Seeds.fresh returned seed
 
-  Origin { seed: Seeds.fresh(), is_fresh: true }
+  Origin { trail: :seeded(Seeds.fresh()), is_fresh: true }
 }
 
-// A link can name a forest by its number, so that two people meet the same figures.
+// A link can name a forest, so that two people meet the same figures.
 pub fn Origin.of_link(forest: Str?) -> Origin {
-  claim result.is_fresh == (forest?.to_int() is none)
+  claim result.is_fresh == (link.trail_of(forest else "") is none)
   claim if result.is_fresh {
-    Seeds.fresh returned result.seed
+    result.trail is :seeded(seed) and Seeds.fresh returned seed
   } else {
-    forest?.to_int() == result.seed
+    link.trail_of(forest else "") == result.trail
   }
 
-  seed = forest?.to_int() else return Origin.fresh()
-  Origin { seed, is_fresh: false }
+  trail = link.trail_of(forest else "") else return Origin.fresh()
+  Origin { trail, is_fresh: false }
 }
 
 // Only fresh outings are saved, so one that's carried on is still fresh.
 pub fn Origin.of_unfinished(left: Unfinished) -> Origin {
-  claim result.is_fresh and result.seed == left.bookmark.seed
+  claim result.is_fresh and result.trail == :seeded(left.bookmark.seed)
 
-  Origin { seed: left.bookmark.seed, is_fresh: true }
+  Origin { trail: :seeded(left.bookmark.seed), is_fresh: true }
 }

@@ -33,7 +33,7 @@ pub view Results() {
           "Go in again"
         </button>
         <JournalButton/>
-        <Invite seed={game.origin.seed}/>
+        <Invite trail={game.origin.trail}/>
       </div>
     </Report>
   </main>
@@ -46,7 +46,7 @@ pub view PastResults(kept: Kept) {
   <Report outing={kept.outing} entries={@entries}>
     <BestLine/>
     <UsualLine/>
-    <div class="actions"><Invite seed={kept.saved.seed}/></div>
+    <div class="actions"><Invite trail={:seeded(kept.saved.seed)}/></div>
   </Report>
 }
 

@@ -24,16 +24,33 @@ pub data Flesh { part: Part, across: Int, down: Int }
 pub fn Walk.new(creature: Creature, edit rng: Rng) -> Walk {
   scale = 0.8 + 0.2 * rng.float()
   ticks = rng.between(52, 66)
-  skeleton = creature.skeleton()
-  joints = skeleton.limbs.flat_map(limb => limb.joints)
-  ahead = room_for(joints.map(it => it.x + it.radius + it.sway.abs()), scale)
-  behind = room_for(joints.map(it => -it.x + it.radius + it.sway.abs()), scale)
-  above = room_for(joints.map(it => it.y + it.radius + it.lift + skeleton.bounce), scale)
-
-  distance = rng.between(behind + ticks, columns - ahead)
-  ground = rng.between(above, rows - margin)
+  room = Room.of(creature, scale)
+  distance = rng.between(room.behind + ticks, columns - room.ahead)
+  ground = rng.between(room.above, rows - margin)
   (heading, stop) = if rng.chance(0.5) { (1, distance) } else { (-1, columns - distance) }
   Walk { creature, scale, heading, ticks, stop, ground }
+}
+
+// Whether it's within the bounds that `Walk.new` keeps to, which one from a link may not be.
+pub fn Walk.is_possible(self) -> Bool {
+  if not (0.8 <= @scale <= 1.0 and 52 <= @ticks <= 66 and @heading is 1 | -1) { return false }
+  room = Room.of(@creature, @scale)
+  distance = if @heading == 1 { @stop } else { columns - @stop }
+  room.behind + @ticks <= distance <= columns - room.ahead
+    and room.above <= @ground <= rows - margin
+}
+
+// How many cells a figure needs between its feet and each edge.
+data Room { ahead: Int, behind: Int, above: Int }
+
+fn Room.of(creature: Creature, scale: F64) -> Room {
+  skeleton = creature.skeleton()
+  joints = skeleton.limbs.flat_map(limb => limb.joints)
+  Room {
+    ahead: room_for(joints.map(it => it.x + it.radius + it.sway.abs()), scale),
+    behind: room_for(joints.map(it => -it.x + it.radius + it.sway.abs()), scale),
+    above: room_for(joints.map(it => it.y + it.radius + it.lift + skeleton.bounce), scale),
+  }
 }
 
 fn room_for(reaches: [F64], scale: F64) -> Int {
