@@ -5,6 +5,7 @@ import ./easel
 import ./forest
 import ./invite
 import ./journal { Loss }
+import ./link
 import ./notes { Entry, judge }
 import ./origin { Origin }
 import ./outing { Attempt, Outing, share_at }
@@ -27,6 +28,9 @@ pub var loss: Loss? = none
 // What "Carry on" leads to. A link's page never offers it.
 pub live unfinished = if @origin.is_fresh { journal.unfinished } else { none }
 
+// What the link on a verdict sets.
+pub live trail_so_far = @origin.trail_so_far(@entries.map(entry => entry.walk))
+
 // The player paints the figure that will be scored, and its flecks have gone all the way.
 tested claim if @phase == :painting {
   forest.walk == @origin.trail.walk(@entries.size) and forest.tick == forest.walk.ticks
@@ -35,6 +39,13 @@ tested claim if @phase == :painting {
 // The ladder and the results tell of the same figures, with the same verdicts.
 tested claim @outing.attempts
   == @entries.map(entry => Attempt { level: entry.level, is_found: entry.score.is_found() })
+
+// A link, read back, sets the figures that have been revealed, at a verdict and on the results.
+tested claim if @phase is :revealed | :results {
+  sent = if @phase == :revealed { @trail_so_far } else { @origin.trail }
+  link.trail_of(link.code_of(sent)) is some(theirs)
+    and every i, entry in @entries { theirs.walk(i) == entry.walk }
+}
 
 // What's saved is never behind the screen, so coming back gives nothing.
 tested claim if @origin.is_fresh and @phase is not :welcome | :results and not @outing.is_over() {

@@ -131,6 +131,16 @@ pub fn play_outing(tab: BrowserTab, plan: Str, seed: Int = linked_seed) {
   go_on(tab, label: if tab.is_visible("Finish here") { "Finish here" } else { "See your results" })
 }
 
+pub const copy_label = "Copy a link to these figures"
+
+// Presses the button, and returns what it copied.
+pub fn copy_link(tab: BrowserTab) -> Text {
+  tab.set_clipboard("")
+  tab.click(copy_label)
+  expect becomes_true(1s, () => tab.is_visible("Link copied"))
+  tab.copied() else panic("the button says that it has copied")
+}
+
 pub fn says_luck(tab: BrowserTab) -> Bool {
   tab.screen().lower_ascii().contains("lucky guesses can clear the first level")
 }

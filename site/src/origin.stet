@@ -3,6 +3,7 @@ import ./bookmark { Unfinished }
 import ./link
 import ./seeds { Seeds }
 import ./trail { Trail }
+import ./walk { Walk }
 
 // The figures are fresh if their seed was drawn here, and no other file can say so.
 pub type Origin { pub readonly trail: Trail, pub readonly is_fresh: Bool }
@@ -32,4 +33,10 @@ pub fn Origin.of_unfinished(left: Unfinished) -> Origin {
   claim result.is_fresh and result.trail == :seeded(left.bookmark.seed)
 
   Origin { trail: :seeded(left.bookmark.seed), is_fresh: true }
+}
+
+// What a verdict's link sets. A fresh outing's seed stays out of it, since the player could open the
+// link, see the figures that are still to come, and come back to an outing that counts.
+pub fn Origin.trail_so_far(self, revealed: [Walk]) -> Trail {
+  if @is_fresh { :opening(revealed) } else { @trail }
 }

@@ -1,6 +1,7 @@
 // The panel that says how a painting did.
 import icons { Icon }
 import ./game
+import ./invite { Invite }
 import ./notes { Entry }
 import ./outing { Outing, level_count, share_at }
 import ./score { Score, Sighting, passing_percent }
@@ -29,6 +30,7 @@ pub view Verdict(entry: Entry) {
     <button class="primary" autofocus on.click={game.go_on()}>
       if game.outing.is_over() { "See your results" } else { "Next figure" }
     </button>
+    <Invite trail={game.trail_so_far}/>
   </div>
 }
 

@@ -1,0 +1,190 @@
+// The link on a verdict.
+import json
+import test_tabs { BrowserTab, becomes_true, css, open_tab }
+import ./frames { KnownSeeds, known_seed }
+import ./helpers {
+  copy_label, copy_link, enter_at, enter_forest, go_on, listed, offer, open_with, picture_of,
+  play_figure, play_figures, standing, wait_for_stop,
+}
+import ./invite { Copier }
+import ./link { trail_of }
+import ./samples { first_walks, sample }
+import ./seeds { Seeds }
+
+with test_tabs, Seeds = KnownSeeds {}
+
+fn code_in(link: Str) -> Str {
+  expect link.starts_with("http")
+  link.cut_text("/?forest=").1 else panic("the link names no forest")
+}
+
+// How many of the forest's first 20 figures the link sets, before it sets some other.
+fn figures_set(link: Str, seed: Int = known_seed) -> Int {
+  trail = trail_of(code_in(link)) else panic("the link can't be read")
+  walks = first_walks(20, seed: seed)
+  List.filled_by(20, number => trail.walk(number) == walks[number]).find(false) else 20
+}
+
+fn follow(link: Str, browser: Str) -> BrowserTab {
+  tab = open_tab("/?forest={code_in(link)}", browser: browser)
+  tab.set_frame_rate(20)
+  tab.click("Enter the forest")
+  tab
+}
+
+fn verdict_of(tab: BrowserTab) -> List<Text> {
+  tab.texts(css(".panel :is(hgroup, .match, .cells, .parts)"))
+}
+
+fn saved_texts(tab: BrowserTab) -> List<Text?> {
+  tab.stored_keys(:local).map(key => tab.stored(:local, key))
+}
+
+test "a friend meets the figures that were revealed, and copying changes nothing" {
+  set_time_limit(3m)
+  tab = enter_at("/")
+  var verdicts = List<List<Text>>()
+  for number in 0..3 {
+    if number > 0 { go_on(tab) }
+    play_figure(tab, number, number < 2, seed: known_seed)
+    verdicts.push(verdict_of(tab))
+  }
+
+  (picture, saved) = (picture_of(tab, "#marks"), saved_texts(tab))
+  link = copy_link(tab)
+  expect verdict_of(tab) == verdicts[2] and picture_of(tab, "#marks") == picture
+  expect standing(tab) == ("70%", 2, 2) and saved_texts(tab) == saved and tab.address() == "/"
+
+  friend = follow(link, "friend")
+  expect standing(friend) == ("100%", 0, 3)
+  for number in 0..3 {
+    if number > 0 { go_on(friend) }
+    play_figure(friend, number, number < 2, seed: known_seed)
+    expect verdict_of(friend) == verdicts[number]
+  }
+
+  expect picture_of(friend, "#marks") == picture and code_in(copy_link(friend)) == code_in(link)
+  go_on(friend, label: "Finish here")
+  expect friend.texts(css(".threshold strong")) == ["100%"] and friend.count(css(".best")) == 0
+  friend.click("Journal")
+  expect listed(friend) == []
+}
+
+test "opening my own link gives no look at my next figure, and plays on to its own end" {
+  set_time_limit(3m)
+  tab = enter_at("/")
+  play_figures(tab, "-")
+  peek = enter_at("/?forest={code_in(copy_link(tab))}")
+  play_figures(peek, "--")
+  seen = (picture_of(peek, "#marks"), peek.texts(css(".cells dd")))
+  go_on(peek)
+  play_figure(peek, 2, false)
+  go_on(peek, label: "See your results")
+  peek.close()
+
+  go_on(tab)
+  play_figure(tab, 1, false)
+  expect picture_of(tab, "#marks") != seen.0 and tab.texts(css(".cells dd")) != seen.1
+  expect standing(tab) == ("100%", 0, 1) and offer(open_tab("/")) == "figure 2, at 100%"
+}
+
+test "each verdict offers the link afresh, and the outing counts all the same" {
+  set_time_limit(3m)
+  tab = enter_at("/")
+  for number in 0..4 {
+    if number > 0 { go_on(tab) }
+    expect tab.is_visible("Watch…") and not tab.is_visible(copy_label)
+    wait_for_stop(tab)
+    expect not tab.is_visible(copy_label) and not tab.is_visible("Link copied")
+    play_figure(tab, number, true, seed: known_seed)
+    expect tab.is_visible(copy_label) and not tab.is_visible("Link copied")
+    if number < 2 { expect figures_set(copy_link(tab)) == number + 1 }
+  }
+
+  go_on(tab, label: "Finish here")
+  expect tab.texts(css(".threshold strong")) == ["70%"]
+  expect tab.texts(css(".best")) == ["Your best so far is 70%."]
+  link = copy_link(tab)
+  expect figures_set(link) == 20
+
+  tab.reload()
+  tab.click("Journal")
+  expect listed(tab) == ["70% (4 of 4)"]
+  tab.click(css(".outings tbody button"))
+  expect copy_link(tab) == link
+}
+
+test "an outing can be carried on after a copy, and gives the same link there" {
+  set_time_limit(3m)
+  tab = enter_at("/")
+  play_figures(tab, "++-+", seed: known_seed)
+  (verdict, link) = (verdict_of(tab), copy_link(tab))
+  tab.reload()
+  expect offer(tab) == "figure 4, at 70%"
+  tab.click("Carry on")
+  expect verdict_of(tab) == verdict and standing(tab) == ("70%", 3, 2)
+  expect copy_link(tab) == link and figures_set(link) == 4
+}
+
+test "a linked outing passes on its own forest, and stays out of the journal" {
+  set_time_limit(2m)
+  tab = enter_forest()
+  play_figures(tab, "+-")
+  link = copy_link(tab)
+  expect code_in(link) == "7" and figures_set(link, seed: 7) == 20 and saved_texts(tab) == []
+}
+
+data RefusingCopier {}
+
+RefusingCopier is Copier {
+  fn copy_text(self, _text: Str) -> Copier.copy_text { :refused }
+}
+
+test "a link that the browser won't copy is shown, at just the verdict where it's asked for"
+    with Copier = RefusingCopier {} {
+  set_time_limit(2m)
+  tab = enter_at("/")
+  for number in 0..3 {
+    if number > 0 { go_on(tab) }
+    play_figure(tab, number, false)
+    expect tab.count(css(".panel input")) == 0
+    tab.click(copy_label)
+    expect becomes_true(1s, () => tab.count(css(".panel input")) == 1)
+    expect figures_set(tab.value("The browser wouldn't copy it, so here it is")) == number + 1
+    expect not tab.is_visible("Link copied")
+  }
+
+  go_on(tab, label: "See your results")
+  expect tab.count(css(".notes li")) == 3 and tab.count(css("input")) == 0
+}
+
+test "outings that were saved before verdicts had links give theirs" {
+  set_time_limit(2m)
+  tab = open_with(["++---"])
+  tab.store(:local, "journal/2", json.encode(sample("++-", seed: 9)))
+  tab.store(
+    :local,
+    "journal/bookmark",
+    `{"number":2,"day":"2027-02-14","seed":9,"figures_met":3,"holder":"old"}`,
+  )
+
+  tab.reload()
+  tab.click("Journal")
+  expect listed(tab) == ["100% (2 of 3)", "100% (2 of 5)"]
+  tab.click(css(".outings tr:last-child button"))
+  expect tab.count(css(".notes canvas")) == 5 and code_in(copy_link(tab)) == "5"
+
+  tab.click("Back to the journal")
+  tab.click("Carry on")
+  expect tab.is_visible("A lantern goes out. You have 2 left.") and standing(tab) == ("70%", 2, 2)
+  expect figures_set(copy_link(tab), seed: 9) == 3
+}
+
+test "an outing that isn't being kept gives its link too" {
+  tab = open_tab("/")
+  tab.set_frame_rate(20)
+  tab.set_storage_full(true)
+  tab.click("Enter the forest")
+  play_figures(tab, "-")
+  expect figures_set(copy_link(tab)) == 1 and tab.count(css(".unkept")) == 1
+}
