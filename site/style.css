@@ -196,6 +196,8 @@ button.primary:not(:disabled):hover { background: #cdee7c }
 
 .parts li.unseen { border: 1px dashed rgb(132 200 255 / 0.55); color: var(--missed) }
 .buried { color: var(--missed) }
+.panel .ghost:not(:hover) { color: var(--faint) }
+#link-by-hand { scroll-margin-bottom: 0.5rem }
 
 /* The tools */
 

@@ -28,15 +28,17 @@ pub fn drop_from_address() {
 
 type Stage = offered | copied | refused
 
-pub view Invite(trail: Trail) {
+pub view Invite(trail: Trail, is_quiet: Bool = false, on.press) {
   var stage = Stage.offered
   var link = "{window.location.origin}{window.location.pathname}?forest={code_of(trail)}"
 
   fn copy_link() {
+    on.press()
     @stage = if await Copier.copy_text(@link) is :copied { :copied } else { :refused }
+    if @stage == :refused { Window.scroll_into_view("link-by-hand") }
   }
 
-  <button aria-live="polite" on.click={await copy_link()}>
+  <button class.ghost={is_quiet} aria-live="polite" on.click={await copy_link()}>
     if @stage == :copied {
       <Icon name={icons.check}/>"Link copied"
     } else {
@@ -44,6 +46,8 @@ pub view Invite(trail: Trail) {
     }
   </button>
   if @stage == :refused {
-    <label>"The browser wouldn't copy it, so here it is" <input readonly value={@link}/></label>
+    <label id="link-by-hand">
+      "The browser wouldn't copy it, so here it is" <input readonly value={@link}/>
+    </label>
   }
 }

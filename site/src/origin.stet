@@ -35,8 +35,8 @@ pub fn Origin.of_unfinished(left: Unfinished) -> Origin {
   Origin { trail: :seeded(left.bookmark.seed), is_fresh: true }
 }
 
-// What a verdict's link sets. A fresh outing's seed stays out of it, since the player could open the
-// link, see the figures that are still to come, and come back to an outing that counts.
+// What a verdict's link sets. A fresh outing's seed stays out of it, since the player could open
+// the link, see the figures that are still to come, and come back to an outing that counts.
 pub fn Origin.trail_so_far(self, revealed: [Walk]) -> Trail {
   if @is_fresh { :opening(revealed) } else { @trail }
 }

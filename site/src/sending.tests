@@ -1,10 +1,10 @@
 // The link on a verdict.
 import json
-import test_tabs { BrowserTab, becomes_true, css, open_tab }
+import test_tabs { BrowserTab, becomes_true, css, open_blank_tab, open_tab, wait }
 import ./frames { KnownSeeds, known_seed }
 import ./helpers {
-  copy_label, copy_link, enter_at, enter_forest, go_on, listed, offer, open_with, picture_of,
-  play_figure, play_figures, standing, wait_for_stop,
+  copy_label, copy_link, enter_at, enter_forest, go_on, listed, offer, open_with, paint_disc,
+  picture_of, play_figure, play_figures, standing, wait_for_stop,
 }
 import ./invite { Copier }
 import ./link { trail_of }
@@ -187,4 +187,84 @@ test "an outing that isn't being kept gives its link too" {
   tab.click("Enter the forest")
   play_figures(tab, "-")
   expect figures_set(copy_link(tab)) == 1 and tab.count(css(".unkept")) == 1
+}
+
+const windows = [(1280, 800), (390, 844), (844, 390)]
+
+// A blob gets the longest verdict.
+fn open_blob_verdict(window: (Int, Int)) -> BrowserTab {
+  tab = open_blank_tab()
+  tab.add_touch_screen()
+  tab.resize(window.0, window.1)
+  tab.visit("/?forest=7")
+  tab.set_frame_rate(20)
+  tab.click("Enter the forest")
+  wait_for_stop(tab)
+  paint_disc(tab, 62, 54, 35.5)
+  tab.click("Reveal")
+  wait(600ms)
+  tab
+}
+
+fn is_in_view(tab: BrowserTab, target: Str, window: (Int, Int)) -> Bool {
+  box = tab.bounding_box(target)
+  box.y >= 0.0
+    and box.y + box.height <= F64(window.1)
+    and not box.overlaps(tab.bounding_box(css("#moss")))
+}
+
+fn is_ready_to_go_on(tab: BrowserTab, window: (Int, Int)) -> Bool {
+  tab.is_focused("Next figure") and is_in_view(tab, "Next figure", window)
+}
+
+type Hand = nobody | finger | keyboard
+
+test "in each window, the button can be reached, and Next figure keeps the focus and stays in view" {
+  set_time_limit(3m)
+  (window, hand) = (each(windows), each(Hand.all))
+  tab = open_blob_verdict(window)
+  expect is_ready_to_go_on(tab, window) and tab.texts(css(".ghost")) == [copy_label]
+  expect not tab.bounding_box(copy_label).overlaps(tab.bounding_box(css("#moss")))
+  match hand {
+    :nobody => {}
+    :finger => {
+      tab.scroll_by(css("#moss"), 0, 5000)
+      expect is_in_view(tab, copy_label, window)
+      tab.tap(copy_label)
+    }
+    :keyboard => {
+      tab.press("tab")
+      expect tab.is_focused(copy_label) and is_in_view(tab, copy_label, window)
+      tab.press("enter")
+    }
+  }
+
+  if hand != :nobody { expect becomes_true(1s, () => tab.is_visible("Link copied")) }
+  expect is_ready_to_go_on(tab, window)
+  tab.press("enter")
+  expect tab.is_visible("Watch…")
+}
+
+test "a link to copy by hand comes into view, and leaves Next figure there"
+    with Copier = RefusingCopier {} {
+  set_time_limit(2m)
+  window = each(windows)
+  tab = open_blob_verdict(window)
+  tab.tap(copy_label)
+  wait(1s)
+  expect is_in_view(tab, "The browser wouldn't copy it, so here it is", window)
+  expect is_ready_to_go_on(tab, window) and not tab.overflows_horizontally(css("html"))
+}
+
+test "holding Enter on the button copies the link, and doesn't leave the verdict" {
+  tab = open_blob_verdict(windows[0])
+  tab.press("tab")
+  tab.key_down("enter")
+  for _ in 0..3 {
+    wait(500ms)
+    tab.key_repeat("enter")
+  }
+
+  tab.key_up("enter")
+  expect tab.is_visible("Link copied") and tab.is_focused("Next figure")
 }

@@ -27,10 +27,18 @@ pub view Verdict(entry: Entry) {
       <button on.click={game.replay()}><Icon name={icons.rotate_ccw}/>"Watch it again"</button>
       if not game.outing.is_over() { <button on.click={game.finish()}>"Finish here"</button> }
     </div>
-    <button class="primary" autofocus on.click={game.go_on()}>
+    // An Enter that's still held from copying the link mustn't press this too.
+    <button
+      id="go-on"
+      class="primary"
+      autofocus
+      on.click={game.go_on()}
+      on.keydown.enter={if event.repeat { event.prevent_default() }}
+    >
       if game.outing.is_over() { "See your results" } else { "Next figure" }
     </button>
-    <Invite trail={game.trail_so_far}/>
+    // It comes last, so that neither it nor a link to copy by hand pushes that button out of view.
+    <Invite trail={game.trail_so_far} is_quiet={true} on.press={Window.focus("go-on")}/>
   </div>
 }
 
