@@ -29,6 +29,9 @@ pub fn drop_from_address() {
 type Stage = offered | copied | refused
 
 pub view Invite(trail: Trail, is_quiet: Bool = false, on.press) {
+  // Whatever scores a figure, moves an outing on or ends it can save, so copying does none of that.
+  claim never uses Storage.set
+
   var stage = Stage.offered
   var link = "{window.location.origin}{window.location.pathname}?forest={code_of(trail)}"
 

@@ -6,21 +6,84 @@ import ./walk { Walk }
 
 const bytes_per_walk = 12
 
+// Whether play could have revealed these.
+pub spec fn is_fair(opening: [Walk]) -> Bool {
+  not opening.is_empty() and opening.all(walk => walk.is_possible())
+}
+
 pub fn code_of(trail: Trail) -> Text {
   match trail {
     :seeded(seed) => "{seed}"
-    :opening(walks) => codec.base64_url(walks.flat_map(walk => bytes_of(walk)))
+    :opening(walks) => codec.base64_url(packed(walks))
   }
 }
 
 // Returns none if the code names no trail, or has a walk that the forest never takes.
 pub fn trail_of(code: Str) -> Trail? {
+  claim if code.to_int() is some(seed) { result == :seeded(seed) }
+  claim if result is some(:opening(walks)) { is_fair(walks) }
+
   if code.to_int() is some(seed) { return :seeded(seed) }
-  bytes = try codec.from_base64_exact(code, base64_url_safe)
+  :opening(try unpacked(try codec.from_base64_exact(code, base64_url_safe)))
+}
+
+pub proof fn code_reads_back(trail: Trail) {
+  require if trail is :opening(walks) { is_fair(walks) }
+  require code_of(trail) returns _ and trail_of(code_of(trail)) returns _
+  claim trail_of(code_of(trail)) == trail
+
+  if trail is :opening(walks) {
+    bytes = packed(walks)
+    code = code_of(trail)
+    codec.base64_round_trip(bytes, base64_url_safe)
+    prove codec.from_base64_exact(code, base64_url_safe) == some(bytes)
+    prove every walk in walks { walk_of(bytes_of(walk)) == walk } by { walk_reads_back(walk) }
+    prove unpacked(bytes) == some(walks)
+    prove piece(bytes, walks.size - 1) == bytes_of(walks[walks.size - 1])
+    prove bytes[bytes.size - 1] < 12
+    prove code[code.size - 1] >= 'A'
+    prove code.to_int() is none
+  }
+}
+
+fn piece(bytes: [u8], number: Size) -> [u8] {
+  bytes[bytes_per_walk * number..bytes_per_walk * (number + 1)]
+}
+
+fn packed(walks: [Walk]) -> List<u8> {
+  claim result.size == bytes_per_walk * walks.size
+  claim every i, walk in walks { piece(result, i) == bytes_of(walk) }
+
+  var bytes = List<u8>()
+  for done, walk in walks {
+    invariant bytes.size == bytes_per_walk * done
+    invariant every i in 0..done { piece(bytes, i) == bytes_of(walks[i]) }
+
+    bytes.extend(bytes_of(walk))
+  }
+
+  bytes
+}
+
+fn unpacked(bytes: [u8]) -> List<Walk>? {
+  spec count = bytes.size / bytes_per_walk
+  claim match result {
+    some(walks) => walks.size == count
+      and every i, walk in walks { walk_of(piece(bytes, i)) == walk }
+    none => count == 0
+      or bytes.size % bytes_per_walk != 0
+      or any i in 0..count { walk_of(piece(bytes, i)) is none }
+  }
+
   if bytes.is_empty() or bytes.size % bytes_per_walk != 0 { return none }
   var walks = List<Walk>()
-  for chunk in bytes.chunks(bytes_per_walk) { walks.push(try walk_of(chunk)) }
-  :opening(walks)
+  for number in 0..bytes.size / bytes_per_walk { walks.push(try walk_of(piece(bytes, number))) }
+  walks
+}
+
+proof fn walk_reads_back(walk: Walk) {
+  require walk.is_possible()
+  claim walk_of(bytes_of(walk)) == walk
 }
 
 // The scale keeps all of its bits, so that the outline is the same to the cell. The last byte is

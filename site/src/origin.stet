@@ -7,7 +7,7 @@ import ./walk { Walk }
 
 // The figures are fresh if their seed was drawn here, and no other file can say so.
 pub type Origin { pub readonly trail: Trail, pub readonly is_fresh: Bool }
-  claim if @is_fresh { @trail is :seeded(_) }
+  claim if @trail is :opening(walks) { not @is_fresh and link.is_fair(walks) }
 
 pub fn Origin.fresh() -> Origin {
   claim result.is_fresh and result.trail is :seeded(seed) and Seeds.fresh returned seed
@@ -39,4 +39,34 @@ pub fn Origin.of_unfinished(left: Unfinished) -> Origin {
 // the link, see the figures that are still to come, and come back to an outing that counts.
 pub fn Origin.trail_so_far(self, revealed: [Walk]) -> Trail {
   if @is_fresh { :opening(revealed) } else { @trail }
+}
+
+// A verdict's link can be read, and sets each figure that has been revealed, in its place.
+pub proof fn link_sets_what_was_revealed(origin: Origin, revealed: [Walk]) {
+  spec sent = origin.trail_so_far(revealed)
+
+  require not revealed.is_empty()
+  require every i, walk in revealed {
+    origin.trail.walk(i) returns _ and identical(walk, origin.trail.walk(i))
+  }
+
+  require link.code_of(sent) returns _ and link.trail_of(link.code_of(sent)) returns _
+
+  claim link.trail_of(link.code_of(sent)) is some(theirs)
+    and every i, walk in revealed { theirs.walk(i) == walk }
+
+  prove if origin.is_fresh {
+    every i in 0..revealed.size {
+      origin.trail.walk(i).is_possible() and revealed[i].is_possible()
+    }
+  }
+
+  link.code_reads_back(sent)
+}
+
+// Two fresh outings that have revealed the same figures give the same link, whatever is still to
+// come in each. So the link tells nothing more of that than the player has seen.
+pub proof fn link_tells_only_what_was_revealed(one: Origin, other: Origin, revealed: [Walk]) {
+  require one.is_fresh and other.is_fresh
+  claim identical(one.trail_so_far(revealed), other.trail_so_far(revealed))
 }

@@ -9,6 +9,9 @@ pub type Trail = seeded(seed: Int) | opening(walks: List<Walk>)
 
 // Figures are numbered from 0.
 pub fn Trail.walk(self, number: Size) -> Walk {
+  claim if self is :opening(walks) and number < walks.size { identical(result, walks[number]) }
+  claim if self is :seeded(_) { result.is_possible() }
+
   match self {
     :seeded(seed) => walk_for(seed, number)
     :opening(walks) => walks.get(number) else walk_after(walks, number)

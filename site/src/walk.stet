@@ -22,6 +22,8 @@ pub data Flesh { part: Part, across: Int, down: Int }
 
 // Plans a walk at random, all of which is inside the clearing.
 pub fn Walk.new(creature: Creature, edit rng: Rng) -> Walk {
+  claim result.is_possible()
+
   scale = 0.8 + 0.2 * rng.float()
   ticks = rng.between(52, 66)
   room = Room.of(creature, scale)
