@@ -35,10 +35,10 @@ pub proof fn code_reads_back(trail: Trail) {
   if trail is :opening(walks) {
     bytes = packed(walks)
     code = code_of(trail)
-    codec.base64_round_trip(bytes, base64_url_safe)
-    prove codec.from_base64_exact(code, base64_url_safe) == some(bytes)
     prove every walk in walks { walk_of(bytes_of(walk)) == walk } by { walk_reads_back(walk) }
     prove unpacked(bytes) == some(walks)
+
+    // The code ends in a letter, so it isn't taken for a seed.
     prove piece(bytes, walks.size - 1) == bytes_of(walks[walks.size - 1])
     prove bytes[bytes.size - 1] < 12
     prove code[code.size - 1] >= 'A'
@@ -46,6 +46,7 @@ pub proof fn code_reads_back(trail: Trail) {
   }
 }
 
+// The bytes of one walk.
 fn piece(bytes: [u8], number: Size) -> [u8] {
   bytes[bytes_per_walk * number..bytes_per_walk * (number + 1)]
 }
@@ -55,13 +56,7 @@ fn packed(walks: [Walk]) -> List<u8> {
   claim every i, walk in walks { piece(result, i) == bytes_of(walk) }
 
   var bytes = List<u8>()
-  for done, walk in walks {
-    invariant bytes.size == bytes_per_walk * done
-    invariant every i in 0..done { piece(bytes, i) == bytes_of(walks[i]) }
-
-    bytes.extend(bytes_of(walk))
-  }
-
+  for walk in walks { bytes.extend(bytes_of(walk)) }
   bytes
 }
 

@@ -65,8 +65,8 @@ pub proof fn link_sets_what_was_revealed(origin: Origin, revealed: [Walk]) {
 }
 
 // Two fresh outings that have revealed the same figures give the same link, whatever is still to
-// come in each. So the link tells nothing more of that than the player has seen.
-pub proof fn link_tells_only_what_was_revealed(one: Origin, other: Origin, revealed: [Walk]) {
+// come in each. So the figures that it goes on to owe nothing to either's seed.
+pub proof fn link_is_made_only_of_what_was_revealed(one: Origin, other: Origin, revealed: [Walk]) {
   require one.is_fresh and other.is_fresh
   claim identical(one.trail_so_far(revealed), other.trail_so_far(revealed))
 }
