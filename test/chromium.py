@@ -59,6 +59,7 @@ class Tab:
     def __init__(self, browser, site):
         self.browser, self.site = browser, site
         self.unread, self.sent, self.session = b"", 0, {}
+        self.has_navigated = False
         target = self.send("Target.createTarget", url="about:blank")
         self.session = self.send("Target.attachToTarget", flatten=True, **target)
         self.resize(1280, 800)
@@ -80,7 +81,19 @@ class Tab:
             assert more, "Chromium has quit"
             self.unread += more
         message, self.unread = self.unread.split(b"\0", 1)
-        return json.loads(message)
+        answer = json.loads(message)
+        if answer.get("method") == "Page.frameNavigated":
+            self.has_navigated |= answer["sessionId"] == self.session["sessionId"]
+        return answer
+
+    def reload(self):
+        """Waits until the new page has replaced the old, since that cancels any call under way."""
+        self.send("Page.enable")
+        self.has_navigated = False
+        self.send("Page.reload")
+        while not self.has_navigated:
+            self.receive()
+        self.send("Page.disable")
 
     def call(self, function, *arguments):
         """Calls a JavaScript function in the page, and waits for its result."""

@@ -40,7 +40,7 @@ def load(tab, saved):
     tab.call("texts => { localStorage.clear(); Object.assign(localStorage, texts) }", texts)
     tab.call("() => document.body.replaceChildren()")
     start = time.monotonic()
-    tab.send("Page.reload")
+    tab.reload()
     tab.wait_for("Enter the forest")
     return time.monotonic() - start
 
