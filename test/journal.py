@@ -1,5 +1,5 @@
 #!/usr/bin/env python3
-"""Tries the journal in the built site: at its largest, and with two tabs that act at the same moment."""
+"""Tries the built site with the longest link, the largest journal, and two tabs that act at once."""
 
 import base64
 import json
@@ -73,6 +73,26 @@ def texts(tab, selector):
     return tab.call("it => [...document.querySelectorAll(it)].map(it => it.innerText)", selector)
 
 
+def try_longest_link(tab, figures):
+    """Copies the link at the longest outing's last verdict, by the real clipboard, and opens it."""
+    tab.send("Browser.grantPermissions", permissions=["clipboardReadWrite", "clipboardSanitizedWrite"])
+    tab.click("Copy a link to these figures")
+    tab.wait_for("Link copied")
+    link = tab.call("() => navigator.clipboard.readText()")
+    assert len(link.removeprefix(f"{tab.site}/?forest=")) == 16 * len(figures), link
+    tab.call("() => document.body.replaceChildren()")
+    start = time.monotonic()
+    tab.send("Page.navigate", url=link)
+    tab.wait_for("Enter the forest")
+    print(f"The longest link has {len(link)} characters, and loads in {time.monotonic() - start:.1f} s.")
+    tab.click("Enter the forest")
+    tab.wait_for("It has stopped.")
+    tab.click("I saw nothing")
+    assert tab.verdict_counts() == [0, 0, figures[0]["score"]["inside"]]
+    tab.send("Page.navigate", url=tab.site)
+    tab.wait_for("Enter the forest")
+
+
 def try_largest_journal(tab, figures):
     loading = load(tab, {number: outing(figures, day=number) for number in range(1, 21)})
     assert texts(tab, ".usual") == ["Your usual need is 8% or less."]
@@ -134,6 +154,7 @@ with open_tab() as tab:
     tab.send("Page.navigate", url=tab.site)
     tab.wait_for("Enter the forest")
     figures = longest_outing(tab)
+    try_longest_link(tab, figures)
     try_largest_journal(tab, figures)
     other = Tab(tab.browser, tab.site)
     counts = [try_race(tab, other, figures, lead_ms) for lead_ms in [100, 20, 10, 5, 2, 0, -2, -5, -100]]
