@@ -1,7 +1,7 @@
 // What the page tests share.
 import json
 import math { tau }
-import test_tabs { BrowserTab, TestColor, becomes_true, css, open_blank_tab, open_tab, wait }
+import test_tabs { BoundingBox, BrowserTab, TestColor, becomes_true, css, open_blank_tab, open_tab, wait }
 import ./grid { Cell, column_of, columns, row_of }
 import ./outline { Outline }
 import ./parts { Part }
@@ -139,6 +139,12 @@ pub fn copy_link(tab: BrowserTab) -> Text {
   tab.click(copy_label)
   expect becomes_true(1s, () => tab.is_visible("Link copied"))
   tab.copied() else panic("the button says that it has copied")
+}
+
+pub fn flicker_warning() -> Text { css(".panel small", showing: "flicker") }
+
+pub fn is_above(upper: BoundingBox, lower: BoundingBox) -> Bool {
+  upper.y + upper.height <= lower.y
 }
 
 pub fn says_luck(tab: BrowserTab) -> Bool {

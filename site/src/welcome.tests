@@ -1,6 +1,10 @@
 import test_tabs { becomes_true, css, open_blank_tab, open_tab, wait }
+import ./frames { KnownSeeds, known_seed }
 import ./grid { Cell, columns }
-import ./helpers { count_changes, mark_at, moss_at, wait_for_stop }
+import ./helpers {
+  count_changes, flicker_warning, is_above, mark_at, moss_at, play_figures, wait_for_stop,
+}
+import ./seeds { Seeds }
 
 with test_tabs
 
@@ -77,4 +81,30 @@ test "each visit has a carpet of its own" {
   tab.reload()
   wait(100ms)
   expect count_changes(at_first, moss_at(tab, lattice)) > 60
+}
+
+const phones = [(390, 664), (360, 640), (844, 340)]
+
+test "on a phone, a newcomer sees the warning of flicker above the button, without scrolling" {
+  set_time_limit(2m)
+  (width, height) = each(phones)
+  tab = open_blank_tab()
+  tab.resize(width, height)
+  tab.visit(each("/", "/?forest=7"))
+  (warning, button) = (tab.bounding_box(flicker_warning()), tab.bounding_box("Enter the forest"))
+  expect warning.y >= 0.0 and is_above(warning, button) and button.y + button.height <= F64(height)
+  expect not warning.overlaps(tab.bounding_box(css("#moss")))
+}
+
+test "the warning of flicker comes above Carry on too" with Seeds = KnownSeeds {} {
+  set_time_limit(2m)
+  tab = open_tab("/")
+  tab.set_frame_rate(20)
+  tab.click("Enter the forest")
+  play_figures(tab, "+", seed: known_seed)
+  for (width, height) in phones {
+    tab.resize(width, height)
+    tab.reload()
+    expect is_above(tab.bounding_box(flicker_warning()), tab.bounding_box("Carry on"))
+  }
 }
