@@ -1,6 +1,8 @@
 // Tries each screen in windows of many shapes, on both sides of each size where the styles change.
 import test_tabs { BoundingBox, BrowserTab, css, open_tab }
-import ./helpers { cell, drag_through, enter_forest, open_with, paint_disc, wait_for_stop }
+import ./helpers {
+  cell, drag_through, enter_forest, flicker_warning, is_above, open_with, paint_disc, wait_for_stop,
+}
 
 with test_tabs
 
@@ -99,6 +101,26 @@ test "in any window, the whole clearing shows, every button is in reach, and not
   }
 
   expect unusable == []
+}
+
+test "in any window, nobody comes to a way into the forest before the warning of flicker" {
+  set_time_limit(5m)
+  tab = open_screen(each(Screen.welcome, Screen.sent_back))
+  ways_in = ["Carry on", "Enter the forest"].filter(label => tab.is_visible(label))
+  var unwarned = List<(Int, Int)>()
+  for width in widths {
+    for height in heights {
+      tab.resize(width, height)
+      tab.scroll_by(css("#moss"), 0, -5000)
+      warning = tab.bounding_box(flicker_warning())
+      if warning.overlaps(tab.bounding_box(css("#moss")))
+          or ways_in.any(label => not is_above(warning, tab.bounding_box(label))) {
+        unwarned.push((width, height))
+      }
+    }
+  }
+
+  expect unwarned == []
 }
 
 test "at any width, nothing in the journal is cut off or runs off the side" {
