@@ -128,6 +128,8 @@ button.primary:not(:disabled):hover { background: #cdee7c }
 .headline { font-size: 2.1rem; text-wrap: balance; line-height: 1.12 }
 .lead { color: var(--faint); font-size: 1.02rem; line-height: 1.5 }
 .actions { display: grid; gap: 0.5rem; margin-top: auto }
+.way-in { display: grid; gap: 0.5rem }
+.way-in small { color: var(--missed) }
 .best, .usual { color: var(--inside) }
 .notice { padding: 0.5rem 0.75rem; border: 1px dashed rgb(132 200 255 / 0.55); border-radius: var(--radius); color: var(--missed) }
 .notice:focus { outline: none; scroll-margin-top: 100dvh }
@@ -282,7 +284,8 @@ dialog.confirm button.danger { background: #a3304f; color: #fff }
 /* In a short window, the panel's main button stays in reach while the rest of it scrolls. */
 @media (max-height: 760px) and (max-aspect-ratio: 1), (max-height: 600px) {
   .panel .actions { display: contents }
-  .panel .primary { position: sticky; bottom: 0.5rem; box-shadow: 0 0 0.5rem 0.5rem var(--night) }
+  .panel .actions > :is(.primary, .way-in) { position: sticky; bottom: 0.5rem; box-shadow: 0 0 0.5rem 0.5rem var(--night) }
+  .way-in { background: var(--night) }
 }
 
 /* A phone on its side has room only for what's needed. */

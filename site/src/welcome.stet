@@ -84,15 +84,21 @@ pub view Welcome() {
           <small class="best">"Your best so far is {share}% shared motion."</small>
         }
         <UsualLine/>
+        // The warning goes wherever the main button does, so nobody comes to that unwarned.
+        <div class="way-in">
+          <small>"Deeper levels fill the picture with a fine flicker."</small>
+          if game.unfinished is none {
+            <button class="primary" on.click={game.begin()}>"Enter the forest"</button>
+          } else {
+            <button class="primary" aria-describedby="left-at" on.click={game.carry_on()}>
+              "Carry on"
+            </button>
+          }
+        </div>
         if game.unfinished is not none {
-          <button class="primary" aria-describedby="left-at" on.click={game.carry_on()}>
-            "Carry on"
-          </button>
           <small class="ends">"“Enter the forest” ends that outing, and begins a new one."</small>
+          <button on.click={game.begin()}>"Enter the forest"</button>
         }
-        <button class.primary={game.unfinished is none} on.click={game.begin()}>
-          "Enter the forest"
-        </button>
         <div class="side-by-side">
           <button on.click={@is_frozen = not @is_frozen}>
             if @is_frozen {
@@ -104,9 +110,7 @@ pub view Welcome() {
           <JournalButton/>
         </div>
       </div>
-      <small>
-        "Two finds in a row clear a level, and three misses end the outing. Deeper levels fill the picture with a fine flicker."
-      </small>
+      <small>"Two finds in a row clear a level, and three misses end the outing."</small>
     </section>
   </main>
 }
