@@ -1,6 +1,8 @@
 import test_tabs { BrowserTab, css, open_tab }
 import ./frames { KnownSeeds, known_seed }
-import ./helpers { enter_at, go_on, offer, play_figure, play_figures, play_outing, standing }
+import ./helpers {
+  enter_at, go_on, listed, offer, open_with, play_figure, play_figures, play_outing, standing,
+}
 import ./seeds { Seeds }
 
 with test_tabs, Seeds = KnownSeeds {}
@@ -66,4 +68,59 @@ test "once there's room again, the whole outing is saved" {
   expect offer(tab) == "figure 3, at 100%"
   tab.click("Carry on")
   expect standing(tab) == ("100%", 1, 2)
+}
+
+fn listed_after_reload(tab: BrowserTab) -> List<Text> {
+  tab.reload()
+  tab.click("Journal")
+  listed(tab)
+}
+
+// Stays at a third miss that the browser has refused, and makes room. It has saved the first two
+// unless it was full from the start.
+fn miss_last_unsaved(is_full_from_start: Bool) -> BrowserTab {
+  tab = if is_full_from_start { open_full("/") } else { enter_at("/") }
+  play_figures(tab, "--")
+  go_on(tab)
+  tab.set_storage_full(true)
+  play_figure(tab, 2, false)
+  expect says_unkept(tab)
+  tab.set_storage_full(false)
+  tab
+}
+
+test "See your results saves a last verdict that was refused" {
+  set_time_limit(2m)
+  tab = miss_last_unsaved(each(false, true))
+  go_on(tab, label: "See your results")
+  expect tab.is_visible("Go in again") and tab.count(css(".notice")) == 0
+  tab.click("Journal")
+  expect listed(tab) == ["Not measured (0 of 3)"]
+  expect listed_after_reload(tab) == ["Not measured (0 of 3)"]
+}
+
+test "if there's still no room, the results say that the outing isn't being kept" {
+  set_time_limit(2m)
+  tab = miss_last_unsaved(false)
+  tab.set_storage_full(true)
+  go_on(tab, label: "See your results")
+  expect tab.is_visible("Go in again") and says_unkept(tab)
+}
+
+test "an outing that clears the last level with the storage full is saved with its results" {
+  set_time_limit(2m)
+  tab = open_with(["+-+-" + "+".repeat(15)])
+  tab.store(:local, "best", `{"least_share":12}`)
+  tab.store(
+    :local,
+    "journal/bookmark",
+    `{"number":1,"day":"2027-02-14","seed":5,"figures_met":20,"holder":"old"}`,
+  )
+
+  tab.click("Carry on")
+  tab.set_storage_full(true)
+  play_figure(tab, 19, true, seed: known_seed)
+  tab.set_storage_full(false)
+  go_on(tab, label: "See your results")
+  expect listed_after_reload(tab) == ["8% (18 of 20)"]
 }
