@@ -5,7 +5,7 @@ import test_tabs { BoundingBox, BrowserTab, TestColor, becomes_true, css, open_b
 import ./grid { Cell, column_of, columns, row_of }
 import ./outline { Outline }
 import ./parts { Part }
-import ./samples { sample }
+import ./samples { played, sample }
 import ./trail
 import ./walk { Walk }
 
@@ -202,4 +202,10 @@ pub fn listed(tab: BrowserTab) -> List<Text> {
   shares = tab.texts(css(".outings td:nth-child(2)"))
   found = tab.texts(css(".outings td:nth-child(3)"))
   List.filled_by(shares.size, i => "{shares[i]} ({found[i]})")
+}
+
+// What `listed` should give for an outing that went by this plan.
+pub fn listing_of(plan: Str) -> Text {
+  share = played(plan).least_share().map(it => "{it}%") else "Not measured"
+  "{share} ({plan.bytes.count(mark => mark == '+')} of {plan.size})"
 }

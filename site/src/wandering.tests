@@ -3,7 +3,7 @@
 import random
 import test_tabs { BrowserTab, css, open_tab, wait }
 import ./frames { KnownSeeds, known_seed }
-import ./helpers { go_on, listed, offer, play_figure, standing }
+import ./helpers { go_on, listed, listing_of, offer, play_figure, standing }
 import ./outing { share_at }
 import ./samples { played }
 import ./seeds { Seeds }
@@ -93,10 +93,7 @@ fn Model.offer(self) -> Text {
 fn Model.listed(self) -> List<Text> {
   var plans = copy @ended
   if @unfinished is some(plan) and plan != "" { plans.insert(0, plan) }
-  plans.map(plan => {
-    share = played(plan).least_share().map(it => "{it}%") else "Not measured"
-    "{share} ({plan.bytes.count(mark => mark == '+')} of {plan.size})"
-  })
+  plans.map(plan => listing_of(plan))
 }
 
 fn expect_screen(tab: BrowserTab, screen: Screen, model: Model) {

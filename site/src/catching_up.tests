@@ -1,0 +1,39 @@
+// The browser refuses two steps in every three, so that each kind of step has to make up for the
+// ones before it. A second tab has the journal open, and shows what has really been saved.
+import test_tabs { BrowserTab, css, open_tab }
+import ./frames { KnownSeeds, known_seed }
+import ./helpers { go_on, listed, listing_of, play_figure }
+import ./seeds { Seeds }
+
+with test_tabs, Seeds = KnownSeeds {}
+
+// "+" is a find, "-" is a miss, and the rest are buttons.
+const finished: List<Text> = ["Enter the forest", "+", "Next figure", "+", "Finish here"]
+
+const lost: List<Text> = [
+  "Enter the forest", "+", "Next figure", "+", "Next figure", "-", "Next figure", "-",
+  "Next figure", "-", "See your results",
+]
+
+test "once any step has found room, what's saved is what the player was shown" {
+  set_time_limit(5m)
+  (steps, offset) = (each(finished, lost), each(0..3))
+  (tab, reader) = (open_tab("/"), open_tab("/"))
+  reader.click("Journal")
+  tab.set_frame_rate(20)
+  var plan = ""
+  for i, step in steps + ["Go in again"] {
+    has_room = i % 3 == offset
+    tab.set_storage_full(not has_room)
+    if step is "+" | "-" {
+      play_figure(tab, plan.size, step == "+", seed: known_seed)
+      plan += step
+    } else {
+      go_on(tab, label: step)
+    }
+
+    if not has_room { continue }
+    expect tab.count(css(".notice")) == 0
+    expect listed(reader) == if plan == "" { [] } else { [listing_of(plan)] }
+  }
+}
