@@ -56,6 +56,8 @@ tested claim if @origin.is_fresh and @phase is not :welcome | :results and not @
 }
 
 pub fn begin() {
+  save_before_leaving_results()
+
   // The player has seen where this forest's figures stop, so a second outing gets new ones.
   if @phase == :results or @loss is not none { @origin = Origin.fresh() }
   if @phase == :results { invite.drop_from_address() }
@@ -68,6 +70,7 @@ pub fn begin() {
 
 pub fn carry_on() {
   if not @origin.is_fresh { return }
+  save_before_leaving_results()
   left = journal.take_over() else return
   @origin = Origin.of_unfinished(left)
   @loss = none
@@ -100,8 +103,17 @@ fn leave_if_lost() -> Bool {
 // Each step of a fresh outing is saved before it shows, so leaving can't take it back.
 fn move_to(next: Phase) {
   @phase = next
+  save()
+}
+
+// This is the last chance for an outing whose end the browser has refused.
+fn save_before_leaving_results() {
+  if @phase == :results { save() }
+}
+
+fn save() {
   if not @origin.is_fresh { return }
-  journal.save(@entries, match next {
+  journal.save(@entries, match @phase {
     :watching | :painting => @entries.size + 1
     :revealed if not @outing.is_over() => @entries.size
     else => none

@@ -30,6 +30,9 @@ pub var has_failed = false
 // The outing that this tab is playing, unless it's a linked one or has ended.
 var held: Hold? = none
 
+// The outing that has just ended in this tab, if the browser has refused to save its end.
+var owed: Hold? = none
+
 // `traces` is how this tab left the storage. Only the tab that has the outing writes there, so any
 // change means that this one has lost it.
 data Hold { bookmark: Bookmark, traces: Traces }
@@ -124,23 +127,42 @@ pub fn let_go_if_lost() -> Loss? {
 
 // Saves this tab's outing. `figures_met` is none if it has ended.
 pub fn save(entries: [Entry], figures_met: Size?) {
+  if @held is none { save_owed(entries) }
   bookmark = copy @held?.bookmark else return
-  outing = SavedOuting.of(bookmark.day, bookmark.seed, entries)
   moved = figures_met.map(count => Bookmark { ..bookmark, figures_met: count })
-  is_saved = (entries.is_empty() or write(key_of(bookmark.number), json.encode(outing)))
+  is_saved = (entries.is_empty() or write_outing(bookmark, entries))
     and write(bookmark_key, moved.map(it => json.encode(it)))
 
   // An older bookmark would give back a lantern or a look. Removing it takes no room.
   if not is_saved { _ = write(bookmark_key, none) }
   @has_failed = not is_saved
   @held = moved.map(it => Hold.of(it))
+  @owed = if moved is none and not is_saved { Hold.of(bookmark) } else { none }
   read_again()
   drop_oldest()
+}
+
+// Tries an ended outing again, unless another tab has cleared it or may have taken its number. The
+// bookmark is left alone, since it may be another tab's by now.
+fn save_owed(entries: [Entry]) {
+  hold = @owed.take() else return
+  (left, now) = (hold.traces, Hold.of(hold.bookmark).traces)
+  has_its_place = if left.outing is none { now == left } else { now.outing == left.outing }
+  if not has_its_place { return }
+  @has_failed = not write_outing(hold.bookmark, entries)
+  if @has_failed { @owed = hold }
+  read_again()
+  drop_oldest()
+}
+
+fn write_outing(bookmark: Bookmark, entries: [Entry]) -> Bool {
+  write(key_of(bookmark.number), json.encode(SavedOuting.of(bookmark.day, bookmark.seed, entries)))
 }
 
 // Removes every outing, even a damaged one. The bookmark goes first, since it would outlive its
 // outing as one that had revealed nothing.
 pub fn clear() {
+  @owed = none
   _ = write(bookmark_key, none)
   for number in saved_numbers() { _ = write(key_of(number), none) }
   read_again()

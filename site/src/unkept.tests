@@ -124,3 +124,58 @@ test "an outing that clears the last level with the storage full is saved with i
   go_on(tab, label: "See your results")
   expect listed_after_reload(tab) == ["8% (18 of 20)"]
 }
+
+fn clear_journal(tab: BrowserTab) {
+  tab.click("Journal")
+  tab.click("Clear the journal")
+  tab.click("Clear it")
+}
+
+test "an ended outing that another tab has cleared stays out of the journal, saved or not" {
+  set_time_limit(2m)
+  was_saved = each(true, false)
+  tab = if was_saved { enter_at("/") } else { miss_last_unsaved(false) }
+  if was_saved { play_figures(tab, "---") }
+  clear_journal(open_tab("/"))
+  go_on(tab, label: "See your results")
+  expect tab.count(css(".notes li")) == 3 and says_unkept(tab) == not was_saved
+  expect listed_after_reload(tab) == []
+}
+
+test "going in again doesn't save an outing that was cleared from its own results" {
+  tab = open_full("/")
+  play_outing(tab, "-")
+  tab.set_storage_full(false)
+  clear_journal(tab)
+  tab.click("Back")
+  go_on(tab, label: "Go in again")
+  expect listed_after_reload(tab) == []
+}
+
+test "a late save leaves alone the outing that another tab has begun meanwhile" {
+  set_time_limit(2m)
+  (is_full_from_start, plan) = (each(false, true), each("", "+"))
+  tab = miss_last_unsaved(is_full_from_start)
+  other = enter_at("/")
+  play_figures(other, plan, seed: known_seed)
+  go_on(tab, label: "See your results")
+
+  // An outing that was never saved has lost its number to the new one.
+  expect tab.count(css(".notes li")) == 3 and says_unkept(tab) == is_full_from_start
+  newer: List<Text> = if plan == "" { [] } else { ["Not measured (1 of 1)"] }
+  older: List<Text> = if is_full_from_start { [] } else { ["Not measured (0 of 3)"] }
+  expect listed_after_reload(tab) == newer + older
+  expect standing(other) == ("100%", plan.size, 3) and offer(open_tab("/")) == "figure 1, at 100%"
+}
+
+test "carrying on another tab's outing from the results saves this one first" {
+  set_time_limit(2m)
+  tab = miss_last_unsaved(false)
+  tab.set_storage_full(true)
+  go_on(tab, label: "See your results")
+  tab.set_storage_full(false)
+  play_figures(enter_at("/"), "-")
+  tab.click("Journal")
+  tab.click("Carry on")
+  expect listed_after_reload(tab) == ["Not measured (0 of 1)", "Not measured (0 of 3)"]
+}
