@@ -1,4 +1,4 @@
-import test_tabs { BrowserTab, css, open_tab }
+import test_tabs { BrowserTab, css, open_tab, role }
 import ./frames { KnownSeeds, known_seed }
 import ./helpers {
   enter_at, go_on, listed, offer, open_with, play_figure, play_figures, play_outing, standing,
@@ -123,6 +123,7 @@ test "an outing that clears the last level with the storage full is saved with i
   tab.set_storage_full(false)
   go_on(tab, label: "See your results")
   expect listed_after_reload(tab) == ["8% (18 of 20)"]
+  expect tab.texts(css(".best")) == ["Your best so far is 8%."]
 }
 
 fn clear_journal(tab: BrowserTab) {
@@ -178,4 +179,33 @@ test "carrying on another tab's outing from the results saves this one first" {
   tab.click("Journal")
   tab.click("Carry on")
   expect listed_after_reload(tab) == ["Not measured (0 of 1)", "Not measured (0 of 3)"]
+}
+
+test "a best that can't be saved gets no notice but the panel's" {
+  set_time_limit(2m)
+  tab = open_full("/")
+  tab.resize(390, 844)
+  play_figures(tab, "++", seed: known_seed)
+  expect says_unkept(tab) and tab.count(role(:alert)) == 1
+  expect not tab.screen().contains("couldn't be saved")
+}
+
+test "the next step that finds room saves the best too, unless a better one is there" {
+  set_time_limit(2m)
+  (window, label, earlier) = each(
+    ((390, 844), "Finish here", none),
+    ((844, 390), "Next figure", none),
+    ((390, 844), "Finish here", some(70)),
+  )
+
+  tab = open_with([])
+  tab.resize(window.0, window.1)
+  if earlier is some(share) { tab.store(:local, "best", "\{\"least_share\":{share}}") }
+  tab.set_storage_full(true)
+  tab.click("Enter the forest")
+  play_figures(tab, "++", seed: known_seed)
+  tab.set_storage_full(false)
+  go_on(tab, label: label)
+  expect listed_after_reload(tab) == ["100% (2 of 2)"]
+  expect tab.texts(css(".best")) == ["Your best so far is {earlier else 100}%."]
 }
