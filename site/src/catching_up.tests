@@ -1,8 +1,9 @@
 // The browser refuses two steps in every three, so that each kind of step has to make up for the
 // ones before it. A second tab has the journal open, and shows what has really been saved.
-import test_tabs { BrowserTab, css, open_tab }
+import test_tabs { BrowserTab, css, open_tab, role }
 import ./frames { KnownSeeds, known_seed }
 import ./helpers { go_on, listed, listing_of, play_figure }
+import ./samples { played }
 import ./seeds { Seeds }
 
 with test_tabs, Seeds = KnownSeeds {}
@@ -32,8 +33,16 @@ test "once any step has found room, what's saved is what the player was shown" {
       go_on(tab, label: step)
     }
 
+    // Nothing floats over the page, where it could hide a button or the clearing.
+    expect tab.texts(css("body > :not(.app)")).all(text => text.is_blank())
+
+    // Ending an outing whose figures are all saved takes no room.
+    needs_room = not (step is "Finish here" | "See your results" and (i - 1) % 3 == offset)
+    expect tab.count(role(:alert)) == Int(needs_room and not has_room)
+
     if not has_room { continue }
-    expect tab.count(css(".notice")) == 0
     expect listed(reader) == if plan == "" { [] } else { [listing_of(plan)] }
+    expect reader.texts(css(".best")).first()
+      == played(plan).least_share().map(share => "Your best so far is {share}%.")
   }
 }
