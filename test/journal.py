@@ -1,5 +1,6 @@
 #!/usr/bin/env python3
-"""Tries the built site with the longest link, the largest journal, and two tabs that act at once."""
+"""Tries the built site with the longest link, the largest journal, a storage that's really full,
+and two tabs that act at once."""
 
 import base64
 import json
@@ -27,6 +28,21 @@ CLICK_AT = """(label, time) => {
     port1.onmessage = () => Date.now() < time ? port2.postMessage(0) : done(button.click())
     port2.postMessage(0)
   })
+}"""
+
+FILL_STORAGE = """() => {
+  localStorage.filler = ''
+  for (let size = 1 << 23; size >= 1; size /= 2) {
+    try { localStorage.filler += 'x'.repeat(size) } catch {}
+  }
+}"""
+
+REFUSE_BEST = """() => {
+  const set = Storage.prototype.setItem
+  Storage.prototype.setItem = function (key, text) {
+    if (key == 'best') throw new DOMException('Full', 'QuotaExceededError')
+    set.call(this, key, text)
+  }
 }"""
 
 
@@ -114,6 +130,22 @@ def try_largest_journal(tab, figures):
     assert texts(tab, ".unkept") == []
 
 
+def try_full_storage(tab, figures):
+    """Gives up the longest outing's last figure, which ends it with a best of 12%."""
+    for refusal, unkept in [(FILL_STORAGE, "this outing"), (REFUSE_BEST, "your best")]:
+        carry_on_after(tab, figures[:-1])
+        tab.call(refusal)
+        tab.click("I saw nothing")
+        assert texts(tab, "[role=alert]") == [f"This browser won't save, so {unkept} isn't being kept."]
+        time.sleep(0.6)
+        tab.call("() => delete localStorage.filler")
+        tab.click("See your results")
+        tab.wait_for("Go in again")
+        is_refused = refusal == REFUSE_BEST
+        assert len(texts(tab, "[role=alert]")) == is_refused and saved_count(tab) == 20
+        assert tab.call("() => localStorage.best") == (None if is_refused else '{"least_share":12}')
+
+
 def saved_count(tab):
     return tab.call("() => JSON.parse(localStorage['journal/1']).figures.length")
 
@@ -156,6 +188,7 @@ with open_tab() as tab:
     figures = longest_outing(tab)
     try_longest_link(tab, figures)
     try_largest_journal(tab, figures)
+    try_full_storage(tab, figures)
     other = Tab(tab.browser, tab.site)
     counts = [try_race(tab, other, figures, lead_ms) for lead_ms in [100, 20, 10, 5, 2, 0, -2, -5, -100]]
     print(f"After each race, the outing had {counts} figures.")

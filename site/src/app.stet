@@ -29,9 +29,10 @@ claim never uses judge except [game.reveal_figure]
 
 // Only an outing of fresh figures can change the best or the journal.
 claim before best.note(_) { game.origin.is_fresh }
+claim before best.save_if_refused() { game.origin.is_fresh }
 claim before journal.begin(seed) { game.origin.is_fresh and game.origin.trail == :seeded(seed) }
 claim before journal.save(_, _) { game.origin.is_fresh }
-claim never uses Storage.set except [best.note, journal.save, journal.clear]
+claim never uses Storage.set except [best.note, best.save_if_refused, journal.save, journal.clear]
 
 // A tab scores nothing unless it has just found that no other has taken its outing.
 claim before judge(_, _, _) { journal.let_go_if_lost returned none }

@@ -1,7 +1,9 @@
 // What the page tests share.
 import json
 import math { tau }
-import test_tabs { BoundingBox, BrowserTab, TestColor, becomes_true, css, open_blank_tab, open_tab, wait }
+import test_tabs {
+  BoundingBox, BrowserTab, TestColor, becomes_true, css, open_blank_tab, open_tab, wait,
+}
 import ./grid { Cell, column_of, columns, row_of }
 import ./outline { Outline }
 import ./parts { Part }

@@ -4,6 +4,7 @@ import json
 import locale
 import page
 import time { Date }
+import ./best
 import ./bookmark { Bookmark, Number, Unfinished }
 import ./kept { Kept, SavedOuting }
 import ./notes { Entry }
@@ -127,6 +128,10 @@ pub fn let_go_if_lost() -> Loss? {
 
 // Saves this tab's outing. `figures_met` is none if it has ended.
 pub fn save(entries: [Entry], figures_met: Size?) {
+  // No step tries to save the outing and leaves a refused best untried.
+  claim best.save_if_refused called
+
+  best.save_if_refused()
   if @held is none { save_owed(entries) }
   bookmark = copy @held?.bookmark else return
   moved = figures_met.map(count => Bookmark { ..bookmark, figures_met: count })

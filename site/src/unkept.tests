@@ -209,3 +209,18 @@ test "the next step that finds room saves the best too, unless a better one is t
   expect listed_after_reload(tab) == ["100% (2 of 2)"]
   expect tab.texts(css(".best")) == ["Your best so far is {earlier else 100}%."]
 }
+
+test "a refused best outlasts a worse one, from a later outing or another tab, and not a better" {
+  set_time_limit(3m)
+  others = each(100, 50)
+  tab = open_full("/")
+  play_outing(tab, "++++", seed: known_seed)
+  go_on(tab, label: "Go in again")
+  play_figures(tab, "++", seed: known_seed)
+  tab.store(:local, "best", "\{\"least_share\":{others}}")
+  tab.set_storage_full(false)
+  go_on(tab, label: "Finish here")
+  expect tab.texts(css(".best")) == ["Your best so far is {min(70, others)}%."]
+  expect tab.stored(:local, "best") == "\{\"least_share\":{min(70, others)}}"
+  expect tab.count(role(:alert)) == 0
+}
