@@ -2,23 +2,12 @@
 """Tries the built site with the longest link, the largest journal, a storage that's really full,
 and two tabs that act at once."""
 
-import base64
-import json
 import time
 
-from chromium import COLUMNS, ROWS, Tab, open_tab
+from chromium import Tab, open_tab
+from saves import carry_on_after, figures_of, load, outing
 
 LONGEST_PLAN = "+-+-" + "+" * 16
-
-# At the verdict on a blank painting, the figure's cells are blue.
-READ_FIGURE = """(columns, rows) => {
-  const canvas = document.querySelector('#marks'), size = canvas.width / columns
-  const { data } = canvas.getContext('2d').getImageData(0, 0, canvas.width, canvas.height)
-  return Array.from({ length: columns * rows }, (_, cell) => {
-    const x = (cell % columns + 0.5) * size, y = (Math.floor(cell / columns) + 0.5) * size
-    return data[4 * (y * canvas.width + x) + 2] > 200
-  })
-}"""
 
 # It polls by messages, since a timer runs late in a tab that isn't in front.
 CLICK_AT = """(label, time) => {
@@ -44,45 +33,6 @@ REFUSE_BEST = """() => {
     set.call(this, key, text)
   }
 }"""
-
-
-def outing(figures, day=14):
-    return {"day": f"2027-02-{day:02}", "seed": 7, "figures": figures}
-
-
-def load(tab, saved):
-    """Opens the first screen with just this in the storage, and returns the seconds that took."""
-    texts = {f"journal/{key}": json.dumps(value) for key, value in saved.items()}
-    tab.call("texts => { localStorage.clear(); Object.assign(localStorage, texts) }", texts)
-    tab.call("() => document.body.replaceChildren()")
-    start = time.monotonic()
-    tab.reload()
-    tab.wait_for("Enter the forest")
-    return time.monotonic() - start
-
-
-def carry_on_after(tab, figures):
-    """Comes back to the next figure, stopped."""
-    bookmark = {"number": 1, "day": "2027-02-14", "seed": 7, "holder": ""}
-    saved = {"bookmark": {**bookmark, "figures_met": len(figures) + 1}}
-    load(tab, {**saved, 1: outing(figures)} if figures else saved)
-    tab.click("Carry on")
-    tab.wait_for("It has stopped.")
-
-
-def longest_outing(tab):
-    """Learns each figure's shape by giving it up, and then saves it as exactly painted, or blank."""
-    figures = []
-    for mark in LONGEST_PLAN:
-        carry_on_after(tab, figures)
-        tab.click("I saw nothing")
-        area = tab.verdict_counts()[2]
-        cells = tab.call(READ_FIGURE, COLUMNS, ROWS) if mark == "+" else []
-        bits = sum(1 << cell for cell, is_inside in enumerate(cells) if is_inside)
-        paint = base64.b64encode(bits.to_bytes(COLUMNS * ROWS // 8, "little")).decode()
-        score = {"inside": sum(cells), "outside": 0, "missed": area - sum(cells)}
-        figures.append({"paint": paint, "score": score})
-    return figures
 
 
 def texts(tab, selector):
@@ -185,7 +135,7 @@ def try_race(first, second, figures, lead_ms):
 with open_tab() as tab:
     tab.send("Page.navigate", url=tab.site)
     tab.wait_for("Enter the forest")
-    figures = longest_outing(tab)
+    figures = figures_of(tab, LONGEST_PLAN)
     try_longest_link(tab, figures)
     try_largest_journal(tab, figures)
     try_full_storage(tab, figures)
