@@ -14,16 +14,19 @@
   --inside: #ffcf5c;
   --outside: #d65476;
   --missed: #84c8ff;
-  --gutter: clamp(0.75rem, 2vw, 1.75rem);
-  --bar-height: 4.25rem;
-  --panel-width: 19.5rem;
+
+  /* What takes room from the clearing is in pixels, since a rem grows with the browser's font. */
+  --gutter: clamp(12px, 2vw, 28px);
+  --bar-height: 68px;
+  --shared-width: calc(100vw - 3 * var(--gutter));
+  --widest-clearing: min((100dvh - var(--bar-height) - var(--gutter)) * 1.5, 1200px);
+  --usual-clearing: min(var(--shared-width) - 312px, var(--widest-clearing));
+
+  /* The panel does grow with the font, but by no more than a fifth of the clearing. */
+  --panel-width: min(19.5rem, var(--shared-width) - 0.8 * var(--usual-clearing));
 
   /* The clearing is as large as fits beside the panel, and is the same size on every screen of a game. */
-  --clearing-width: min(
-    100vw - var(--panel-width) - 3 * var(--gutter),
-    (100dvh - var(--bar-height) - var(--gutter)) * 1.5,
-    1200px
-  );
+  --clearing-width: min(var(--shared-width) - var(--panel-width), var(--widest-clearing));
 }
 
 body {
@@ -34,7 +37,7 @@ body {
 h1, h2, h3 { margin: 0; outline: none; font-family: var(--font-heading); font-weight: 500; letter-spacing: -0.01em }
 small { color: var(--faint) }
 
-button { min-height: 2.6rem }
+button { min-height: min(2.6rem, max(41.6px, 8dvh)) }
 button:not(.primary, .ghost) { background: #16281b; border-color: var(--line); color: var(--ink) }
 button:not(.primary, .ghost, :disabled):hover { background: #1f3826 }
 button.primary { background: var(--leaf); color: var(--night); font-weight: 650 }
@@ -44,8 +47,10 @@ button.primary:not(:disabled):hover { background: #cdee7c }
 
 .app {
   width: calc(var(--clearing-width) + var(--gutter) + var(--panel-width));
-  min-height: 100dvh;
   margin-inline: auto;
+
+  /* A large font always gets a scroll bar, so that a longer prompt can't bring one and shift a figure. */
+  min-height: calc(100dvh + clamp(0px, 1rem - 16px, 1px));
 
   /* It's centered by the clearing's height alone, so that a taller panel never shifts a figure. */
   padding-block: max(0px, (100dvh - var(--bar-height) - var(--gutter) - var(--clearing-width) / 1.5) / 2) var(--gutter);
@@ -53,8 +58,9 @@ button.primary:not(:disabled):hover { background: #cdee7c }
   color: var(--ink);
 }
 
-.bar { display: flex; align-items: center; justify-content: space-between; gap: 1rem; height: var(--bar-height) }
-.bar h1 { font-size: min(1.55rem, 3vw); white-space: nowrap }
+/* What's in the bar grows with the font only as far as the bar has room. */
+.bar { container-type: inline-size; display: flex; align-items: center; justify-content: space-between; gap: 16px; height: var(--bar-height) }
+.bar h1 { font-size: min(1.55rem, 3.2cqi); white-space: nowrap }
 .bar h1 em { color: var(--leaf) }
 
 .scene {
@@ -65,9 +71,9 @@ button.primary:not(:disabled):hover { background: #cdee7c }
 
 /* The levels and the lanterns */
 
-.progress { display: flex; align-items: center; gap: 1.25rem }
-.progress > small { font-size: 0.8rem }
-.ladder { display: grid; grid-auto-flow: column; grid-auto-columns: minmax(min-content, 2.5rem); gap: 0.3rem; margin: 0; padding: 0; list-style: none }
+.progress { display: flex; align-items: center; gap: 1.25em; font-size: min(1rem, 2.9cqi) }
+.progress > small { font-size: 0.8em }
+.ladder { display: grid; grid-auto-flow: column; grid-auto-columns: minmax(min-content, 2.5em); gap: 0.3em; margin: 0; padding: 0; list-style: none }
 
 .ladder li {
   display: grid;
@@ -75,27 +81,27 @@ button.primary:not(:disabled):hover { background: #cdee7c }
   gap: 2px;
   margin: 0;
   color: #7d9279;
-  font-size: 0.75rem;
+  font-size: 0.75em;
   text-align: center;
 }
 
-.ladder li span { grid-column: 1 / -1 }
+.ladder li span { grid-column: 1 / -1; min-width: max-content }
 .ladder li[aria-current] { color: var(--ink); font-weight: 700 }
 .ladder i { height: 5px; border-radius: 3px; background: var(--line) }
 .ladder [aria-current] i { background: #55745a }
 .ladder li i.filled { background: var(--leaf) }
 
-.lanterns { display: flex; gap: 0.1rem; color: #3c5441; font-size: 1.25rem }
+.lanterns { display: flex; gap: 0.08em; color: #3c5441; font-size: 1.25em }
 .lanterns svg { width: 1em; height: 1em; transition: color 0.6s }
 .lanterns .burning { color: var(--inside); fill: rgb(255 207 92 / 0.45); filter: drop-shadow(0 0 5px rgb(255 190 70 / 0.6)) }
 
-@media (max-width: 940px) { .progress > small { display: none } }
+@container (max-width: 56rem) { .progress > small { display: none } }
 
 /* The clearing */
 
 .clearing {
   position: sticky;
-  top: 0.5rem;
+  top: 8px;
   z-index: 1;
   align-self: start;
   aspect-ratio: 3 / 2;
@@ -217,14 +223,14 @@ button.primary:not(:disabled):hover { background: #cdee7c }
 .results { display: grid; grid-template-columns: repeat(auto-fit, minmax(min(100%, 19rem), 1fr)); gap: 1rem }
 .results h2 { font-size: 1.3rem }
 .results > section { display: flex; flex-direction: column; gap: 0.75rem }
-.results .box { padding: 1.25rem; border: 1px solid var(--line); border-radius: 14px; background: rgb(20 38 25 / 0.55) }
-.threshold strong { color: var(--leaf); font: 5.5rem / 1 var(--font-heading) }
-.threshold strong.unmeasured { color: var(--faint); font-size: 2.4rem; line-height: 1.5 }
+.results .box { padding: min(1.25rem, 6.25vw); border: 1px solid var(--line); border-radius: 14px; background: rgb(20 38 25 / 0.55) }
+.threshold strong { color: var(--leaf); font: min(5.5rem, 28vw) / 1 var(--font-heading) }
+.threshold strong.unmeasured { color: var(--faint); font-size: min(2.4rem, 12vw); line-height: 1.5 }
 
 .tallies { display: grid; gap: 0.7rem; margin: 0 }
-.tallies div { display: grid; grid-template-columns: 4rem 1fr; align-items: center }
+.tallies div { display: grid; grid-template-columns: 64px 1fr; align-items: center }
 .tallies dt { color: var(--ink) }
-.tallies dd { display: grid; grid-template-columns: 1fr 4.25rem; align-items: center; margin: 0; color: var(--faint); text-align: right }
+.tallies dd { display: grid; grid-template-columns: 1fr 68px; align-items: center; margin: 0; color: var(--faint); text-align: right }
 .tallies .gauge { grid-column: auto }
 .tallies .gauge span { background: var(--missed) }
 
@@ -253,14 +259,15 @@ button.primary:not(:disabled):hover { background: #cdee7c }
 .threshold strong span { font-size: 2rem }
 .rates .tallies .gauge span { background: var(--faint) }
 .rates .tallies .found .gauge span { background: var(--inside) }
-.journal .tallies dd { grid-template-columns: 1fr 5.5rem }
+.journal .tallies dd { grid-template-columns: 1fr 88px }
 
 .outings { grid-column: 1 / -1; min-width: 0 }
 .outings :is(div, table, thead, tr, th, td) { background: none }
+.outings .data-table { margin-inline: -10px; padding-inline: 10px }
 .outings footer { margin-top: auto }
 .outings table { width: 100%; min-width: 0; table-layout: auto }
-.outings :is(th, td) { padding: 0.3rem 0.4rem 0.3rem 0; border-color: var(--line); white-space: normal }
-.outings :is(th, td):last-child { padding-right: 0.2rem }
+.outings :is(th, td) { padding: 0.3rem 6px 0.3rem 0; border-color: var(--line); white-space: normal }
+.outings :is(th, td):last-child { padding-right: 3px }
 .outings th { color: var(--faint) }
 .outings td:first-child span:first-child { margin-right: 0.3rem }
 .outings .badge { margin: 0; background: rgb(255 207 92 / 0.15); color: var(--inside) }
@@ -270,27 +277,27 @@ dialog.confirm p { margin-top: 0.5rem; color: var(--faint) }
 dialog.confirm button.danger { background: #a3304f; color: #fff }
 
 /* In three columns, the list goes beside the box before it. */
-@media (min-width: 984px) {
+@media (min-width: 61.5em) {
   .outings { grid-column: span 2 }
   .chart:has(+ .outings) { align-self: start }
 }
 
 @media (max-width: 420px) {
-  .results .box.outings { padding-inline: 0.6rem }
-  .outings :is(th, td, td button) { font-size: 0.85rem }
-  .outings td button { padding-inline: 0.5rem }
+  .results .box.outings { padding-inline: 10px }
+  .outings :is(th, td, td button) { font-size: min(0.85rem, 13.6px) }
+  .outings td button { padding-inline: 8px }
 }
 
 /* In a short window, the panel's main button stays in reach while the rest of it scrolls. */
 @media (max-height: 760px) and (max-aspect-ratio: 1), (max-height: 600px) {
   .panel .actions { display: contents }
-  .panel .actions > :is(.primary, .way-in) { position: sticky; bottom: 0.5rem; box-shadow: 0 0 0.5rem 0.5rem var(--night) }
+  .panel .actions > :is(.primary, .way-in) { position: sticky; bottom: 8px; box-shadow: 0 0 8px 8px var(--night) }
   .way-in { background: var(--night) }
 }
 
 /* A phone on its side has room only for what's needed. */
 @media (max-height: 480px) {
-  :root { --bar-height: 3rem; --font-size: 14px }
+  :root { --bar-height: 48px; --font-size: 14px }
   .panel { gap: 0.6rem }
   .panel hgroup.prompt { min-height: 0 }
   .panel .eyebrow, .prompt .lead, .panel > .lead { display: none }
@@ -305,11 +312,12 @@ dialog.confirm button.danger { background: #a3304f; color: #fff }
   .scene { display: flex; flex-direction: column }
 
   /* It sticks on top of the panel, so it has to leave some of the window for that. */
-  .clearing { align-self: center; width: min(100%, (100dvh - 9rem) * 1.5) }
+  .clearing { align-self: center; width: min(100%, (100dvh - 144px) * 1.5) }
 
   .headline { font-size: 1.7rem }
-  .bar { flex-wrap: wrap; gap: 0.4rem 1rem; height: auto; padding-block: 0.75rem }
-  .bar h1 { font-size: 1.55rem }
-  .progress { flex: 1 0 18rem; gap: 0.75rem }
+  .bar { --unit: min(1rem, 5cqi, max(16px, 4dvh)); flex-wrap: wrap; row-gap: 6px; height: auto; padding-block: 12px }
+  .bar h1 { font-size: calc(1.55 * var(--unit)) }
+  .progress { flex: 1 0 18em; gap: 0.75em; font-size: var(--unit) }
+  .progress > small { display: none }
   .ladder { flex: 1; grid-auto-columns: 1fr }
 }

@@ -139,9 +139,13 @@ class Tab:
     def box(self, element):
         return self.call(f"() => {element}.getBoundingClientRect().toJSON()")
 
-    def enter_forest(self):
-        self.send("Page.navigate", url=f"{self.site}/?forest=7")
+    def visit(self, address):
+        self.call("() => document.body.replaceChildren()")
+        self.send("Page.navigate", url=self.site + address)
         self.wait_for("Enter the forest")
+
+    def enter_forest(self):
+        self.visit("/?forest=7")
         self.click("Enter the forest")
 
     def verdict_counts(self):

@@ -1,0 +1,63 @@
+#!/usr/bin/env python3
+"""Tries each screen with each default font, in windows of many shapes."""
+
+import itertools
+import time
+
+from chromium import open_tab
+from measures import LARGE_FONTS, USUAL_FONT, add_measures, set_font
+from saves import carry_on_after, figures_of, load, outing
+
+# These are on both sides of each size where the styles change.
+WIDTHS = [320, 390, 560, 561, 667, 940, 941, 984, 1366]
+HEIGHTS = [240, 375, 480, 481, 601, 761]
+
+
+def faults_in_each_window(tab, screen):
+    faults = []
+    for window in itertools.product(WIDTHS, HEIGHTS):
+        tab.resize(*window)
+        widths = {}
+        for font in [USUAL_FONT, *LARGE_FONTS]:
+            set_font(tab, font)
+            found, widths[font] = tab.call("() => [faults(), clearingBox()?.width ?? 0]")
+            if widths[font] < 0.75 * widths[USUAL_FONT]:
+                found.append(f"the clearing shrinks from {widths[USUAL_FONT]} to {widths[font]}")
+            faults += [f"{screen}, in {window} with a font of {font}: {fault}" for fault in found]
+    return faults
+
+
+def visit_each_screen(tab, figures):
+    """Names each screen as it comes to it. A result of 100% is the widest."""
+    load(tab, {})
+    tab.click("Freeze it")
+    yield "the first screen"
+    carry_on_after(tab, figures)
+    yield "painting"
+    tab.click("I saw nothing")
+    yield "a verdict"
+    time.sleep(0.6)
+    tab.click("Finish here")
+    tab.wait_for("Go in again")
+    yield "the results"
+    load(tab, {number: outing(figures) for number in [1, 2, 3]})
+    tab.click("Enter the forest")
+    tab.reload()
+    tab.wait_for("Carry on")
+    tab.click("Freeze it")
+    yield "the offer to carry on"
+    tab.click("Journal")
+    yield "the journal"
+    tab.click("Clear the journal")
+    yield "the question before clearing"
+    tab.click("Keep it")
+    tab.click("Results")
+    yield "a journal's results"
+
+
+with open_tab() as tab:
+    add_measures(tab)
+    tab.visit("/")
+    screens = visit_each_screen(tab, figures_of(tab, "++"))
+    faults = [fault for screen in screens for fault in faults_in_each_window(tab, screen)]
+    assert not faults, "\n".join([f"There are {len(faults)} faults.", *faults])
