@@ -23,13 +23,13 @@ class QuietHandler(http.server.SimpleHTTPRequestHandler):
 
 
 @contextlib.contextmanager
-def open_tab():
+def open_tab(graphics_flags=("--disable-gpu",)):
     """Serves the site that `stet test --scripts` has built, and gives a blank tab."""
     handler = functools.partial(QuietHandler, directory=os.environ["SITE"])
     server = http.server.ThreadingHTTPServer(("127.0.0.1", 0), handler)
     threading.Thread(target=server.serve_forever, daemon=True).start()
     with tempfile.TemporaryDirectory(ignore_cleanup_errors=True) as profile:
-        browser = start_browser(profile)
+        browser = start_browser(profile, graphics_flags)
         try:
             yield Tab(browser, f"http://127.0.0.1:{server.server_port}")
         finally:
@@ -37,12 +37,12 @@ def open_tab():
             browser.wait()
 
 
-def start_browser(profile):
+def start_browser(profile, graphics_flags):
     names = [os.environ.get("CHROME"), os.environ.get("CHROME_PATH"), "chromium", "google-chrome"]
     program = next((name for name in names if name and shutil.which(name)), None)
     assert program, "Chromium isn't on PATH, and CHROME_PATH doesn't name it"
     flags = ["--headless", "--remote-debugging-pipe", f"--user-data-dir={profile}"]
-    flags += ["--disable-background-networking", "--disable-gpu", "--force-color-profile=srgb"]
+    flags += ["--disable-background-networking", "--force-color-profile=srgb", *graphics_flags]
     if os.environ.get("STET_NO_BROWSER_SANDBOX"):
         flags.append("--no-sandbox")
 
