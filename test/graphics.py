@@ -11,7 +11,7 @@ FLAGS = ["--use-angle=swiftshader", "--enable-gpu", "--ignore-gpu-blocklist", "-
 WATCH_CANVASES = """() => {
   window.wiped = new Set(document.querySelectorAll('canvas'))
   for (const canvas of wiped) canvas.addEventListener('contextrestored', () => wiped.delete(canvas))
-  return wiped.size
+  return wiped.size > 0 && [...wiped].every(it => it.getBoundingClientRect().bottom <= innerHeight)
 }"""
 
 
@@ -21,18 +21,20 @@ def screenshot(tab):
     return tab.send("Page.captureScreenshot")["data"]
 
 
-def check_restart(tab, moment):
+def comes_back(tab):
     # By now anything that fades in is there.
     time.sleep(1)
     before = screenshot(tab)
-    assert tab.call(WATCH_CANVASES) > 0
+    assert tab.call(WATCH_CANVASES), "the canvases have to be in the window"
     tab.send("Browser.crashGpuProcess")
     tab.wait_until("() => wiped.size == 0")
 
     # A second look at the walk would show in one of these.
     for _ in range(3):
         time.sleep(0.5)
-        assert screenshot(tab) == before, f"{moment}, the window isn't as it was"
+        if screenshot(tab) != before:
+            return False
+    return True
 
 
 def paint_stag(tab):
@@ -41,12 +43,37 @@ def paint_stag(tab):
     stroke(Mouse(tab), (52, 58), (100, 58))
 
 
-with open_tab(FLAGS) as tab:
+def visit_each_picture(tab):
+    """Names each moment at which the page has a canvas, as it comes to it."""
     paint_stag(tab)
     tab.click("Reveal")
     counts = tab.verdict_counts()
+    yield "at a verdict"
 
     paint_stag(tab)
-    check_restart(tab, "while painting")
+    yield "while painting"
     tab.click("Reveal")
     assert tab.verdict_counts() == counts
+
+    tab.visit("/")
+    tab.click("Freeze it")
+    tab.wait_for("standing still")
+    yield "on a frozen first screen"
+
+    tab.click("Enter the forest")
+    for label in ["Next figure", "Finish here"]:
+        tab.wait_for("It has stopped.")
+        tab.click("I saw nothing")
+        time.sleep(0.6)
+        tab.click(label)
+    yield "on the results"
+
+    tab.click("Journal")
+    tab.click("Results")
+    yield "on a journal's results"
+
+
+with open_tab(FLAGS) as tab:
+    tab.resize(1000, 1300)
+    blank = [moment for moment in visit_each_picture(tab) if not comes_back(tab)]
+    assert not blank, f"the window isn't as it was {', '.join(blank)}"
