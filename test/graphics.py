@@ -14,6 +14,19 @@ WATCH_CANVASES = """() => {
   return wiped.size > 0 && [...wiped].every(it => it.getBoundingClientRect().bottom <= innerHeight)
 }"""
 
+# Out of 255. A fresh GPU can round the soft edge of an outline or a button the other way.
+TOLERANCE = 2
+
+GREATEST_CHANGE = """async (...screenshots) => {
+  const [before, after] = await Promise.all(screenshots.map(async text => {
+    const picture = await createImageBitmap(new Blob([Uint8Array.from(atob(text), it => it.charCodeAt(0))]))
+    const pen = new OffscreenCanvas(picture.width, picture.height).getContext('2d', { willReadFrequently: true })
+    pen.drawImage(picture, 0, 0)
+    return pen.getImageData(0, 0, picture.width, picture.height).data
+  }))
+  return before.reduce((most, value, i) => Math.max(most, Math.abs(value - after[i])), 0)
+}"""
+
 
 def screenshot(tab):
     """Reading a canvas's own pixels would move it off the GPU."""
@@ -32,7 +45,8 @@ def comes_back(tab):
     # A second look at the walk would show in one of these.
     for _ in range(3):
         time.sleep(0.5)
-        if screenshot(tab) != before:
+        after = screenshot(tab)
+        if after != before and tab.call(GREATEST_CHANGE, before, after) > TOLERANCE:
             return False
     return True
 

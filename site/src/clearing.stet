@@ -24,9 +24,15 @@ view Moss() {
     restart on forest.carpet
 
     await next_draw()
-    pen = document.element("canvas#moss").get_context("2d") else return
-    bytes = Uint8ClampedArray(Uint32Array(moss.pixels(forest.carpet)).buffer)
-    pen.put_image_data(ImageData(bytes, moss.width), -moss.border, -moss.border)
+    canvas = document.element("canvas#moss")
+    pen = canvas.get_context("2d") else return
+    loop {
+      bytes = Uint8ClampedArray(Uint32Array(moss.pixels(forest.carpet)).buffer)
+      pen.put_image_data(ImageData(bytes, moss.width), -moss.border, -moss.border)
+
+      // A restart of the browser's graphics wipes the canvas.
+      _ = await canvas.next_contextrestored()
+    }
   }
 
   <canvas

@@ -21,10 +21,16 @@ pub view Overlay(marks: Marks, cell_pixels: Int, ...canvas) {
   task redraw {
     restart on marks, @surface
 
-    pen = @surface?.get_context("2d") else return
-    pen.set_transform(cell_pixels, 0, 0, cell_pixels, 0, 0)
-    pen.clear_rect(0, 0, columns, rows)
-    draw(pen, marks)
+    canvas = @surface else return
+    pen = canvas.get_context("2d") else return
+    loop {
+      pen.set_transform(cell_pixels, 0, 0, cell_pixels, 0, 0)
+      pen.clear_rect(0, 0, columns, rows)
+      draw(pen, marks)
+
+      // A restart of the browser's graphics wipes the canvas, and resets its pen.
+      _ = await canvas.next_contextrestored()
+    }
   }
 
   <canvas
