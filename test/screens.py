@@ -1,5 +1,5 @@
 #!/usr/bin/env python3
-"""Tries each screen with each default font, in windows of many shapes."""
+"""Tries each screen with each default font, in windows of many shapes, and under the mouse."""
 
 import itertools
 import time
@@ -11,6 +11,18 @@ from saves import carry_on_after, figures_of, load, outing
 # These are on both sides of each size where the styles change.
 WIDTHS = [320, 390, 560, 561, 667, 940, 941, 984, 1366]
 HEIGHTS = [240, 375, 480, 481, 601, 761]
+
+# The chosen tool is gold, like its paint, and the button that clears the journal is red.
+GREEN_BUTTONS = "button:not(:disabled, [aria-pressed=true], .danger)"
+
+NOT_GREEN = """selector => [...document.querySelectorAll(selector)].flatMap(button => {
+  const pen = new OffscreenCanvas(1, 1).getContext('2d')
+  for (const transition of button.getAnimations()) transition.finish()
+  pen.fillStyle = getComputedStyle(button).backgroundColor
+  pen.fillRect(0, 0, 1, 1)
+  const [red, green, blue, alpha] = pen.getImageData(0, 0, 1, 1).data
+  return alpha == 0 || green >= Math.max(red, blue) + 10 ? [] : [`${button.innerText} is ${pen.fillStyle}`]
+})"""
 
 
 def faults_in_each_window(tab, screen):
@@ -24,6 +36,18 @@ def faults_in_each_window(tab, screen):
             if widths[font] < 0.75 * widths[USUAL_FONT]:
                 found.append(f"the clearing shrinks from {widths[USUAL_FONT]} to {widths[font]}")
             faults += [f"{screen}, in {window} with a font of {font}: {fault}" for fault in found]
+    return faults
+
+
+def faults_under_mouse(tab, screen):
+    tab.send("DOM.enable")
+    tab.send("CSS.enable")
+    root = tab.send("DOM.getDocument")["root"]["nodeId"]
+    faults = []
+    for states in [["hover"], ["hover", "active"], []]:
+        for button in tab.send("DOM.querySelectorAll", nodeId=root, selector=GREEN_BUTTONS)["nodeIds"]:
+            tab.send("CSS.forcePseudoState", nodeId=button, forcedPseudoClasses=states)
+        faults += [f"{screen}, with {states}: {fault}" for fault in tab.call(NOT_GREEN, GREEN_BUTTONS)]
     return faults
 
 
@@ -58,6 +82,7 @@ def visit_each_screen(tab, figures):
 with open_tab() as tab:
     add_measures(tab)
     tab.visit("/")
-    screens = visit_each_screen(tab, figures_of(tab, "++"))
-    faults = [fault for screen in screens for fault in faults_in_each_window(tab, screen)]
+    faults = []
+    for screen in visit_each_screen(tab, figures_of(tab, "++")):
+        faults += faults_in_each_window(tab, screen) + faults_under_mouse(tab, screen)
     assert not faults, "\n".join([f"There are {len(faults)} faults.", *faults])

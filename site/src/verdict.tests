@@ -1,4 +1,4 @@
-import test_tabs { BrowserTab, becomes_true, css, wait }
+import test_tabs { BrowserTab, TestColor, becomes_true, css, wait }
 import ./helpers { cell, copy_label, drag_through, enter_forest, picture_of, wait_for_stop }
 
 with test_tabs
@@ -37,4 +37,31 @@ test "on a phone, a double click on Reveal starts no replay" {
   shown = picture_of(tab, "#marks")
   wait(5s)
   expect picture_of(tab, "#marks") == shown and tab.is_focused("Next figure")
+}
+
+test "no button on a verdict acts in its first half second, and each does after that" {
+  set_time_limit(2m)
+  tab = enter_forest()
+  tab.set_clipboard("mine")
+  wait_for_stop(tab)
+  tab.click("I saw nothing")
+  buttons = tab.texts(css(".panel button"))
+  expect buttons.size == 4
+  (button, at_first) = (buttons[each(0..4)], state_of(tab))
+  for _ in 0..3 {
+    tab.click(button)
+    tab.press_in(button, "enter")
+    wait(150ms)
+    expect state_of(tab) == at_first
+  }
+
+  wait(60ms)
+  tab.click(button)
+  wait(100ms)
+  expect state_of(tab) != at_first
+}
+
+fn state_of(tab: BrowserTab) -> (List<Text>, Text?, List<TestColor>) {
+  picture = if tab.count(css("#marks")) > 0 { picture_of(tab, "#marks") } else { [] }
+  (tab.texts(css("main")), tab.copied(), picture)
 }
