@@ -39,7 +39,7 @@ small { color: var(--faint) }
 
 button { min-height: min(2.6rem, max(41.6px, 8dvh)) }
 button:not(.primary, .ghost) { background: #16281b; border-color: var(--line); color: var(--ink) }
-button:not(.primary, .ghost, :disabled):hover { background: #1f3826 }
+button:not(.primary, :disabled):hover { background: #1f3826 }
 button.primary { background: var(--leaf); color: var(--night); font-weight: 650 }
 button.primary:not(:disabled):hover { background: #cdee7c }
 
@@ -204,7 +204,8 @@ button.primary:not(:disabled):hover { background: #cdee7c }
 
 .parts li.unseen { border: 1px dashed rgb(132 200 255 / 0.55); color: var(--missed) }
 .buried { color: var(--missed) }
-.panel .ghost:not(:hover) { color: var(--faint) }
+.panel .ghost { color: var(--faint) }
+.panel .ghost:hover { color: var(--ink) }
 #link-by-hand { scroll-margin-bottom: 0.5rem }
 
 /* The tools */

@@ -42,6 +42,7 @@ def texts(tab, selector):
 def try_longest_link(tab, figures):
     """Copies the link at the longest outing's last verdict, by the real clipboard, and opens it."""
     tab.send("Browser.grantPermissions", permissions=["clipboardReadWrite", "clipboardSanitizedWrite"])
+    time.sleep(0.6)
     tab.click("Copy a link to these figures")
     tab.wait_for("Link copied")
     link = tab.call("() => navigator.clipboard.readText()")

@@ -138,7 +138,7 @@ task watch {
   @phase = :painting
 }
 
-// This runs on for a moment, so that a double click can't skip the verdict.
+// This runs on for a moment, so that a double click can't press anything on the verdict.
 pub action reveal_figure() {
   skip if running
 
@@ -154,21 +154,22 @@ pub action reveal_figure() {
 pub action replay() {
   restart if running
 
-  if @phase != :revealed { return }
+  if not is_verdict_ready() { return }
   entry = @entries.last() else return
   forest.place(entry.walk)
   await forest.play(share_at(entry.level))
 }
 
 pub fn go_on() {
-  if not can_leave_verdict() or leave_if_lost() { return }
+  if not is_verdict_ready() or leave_if_lost() { return }
   if @outing.is_over() { finish() } else { next_figure() }
 }
 
 pub fn finish() {
-  if not can_leave_verdict() or leave_if_lost() { return }
+  if not is_verdict_ready() or leave_if_lost() { return }
   replay.stop()
   move_to(:results)
 }
 
-fn can_leave_verdict() -> Bool { @phase == :revealed and not reveal_figure.running }
+// Whether a verdict's buttons may act.
+pub fn is_verdict_ready() -> Bool { @phase == :revealed and not reveal_figure.running }

@@ -135,10 +135,10 @@ pub fn play_outing(tab: BrowserTab, plan: Str, seed: Int = linked_seed) {
 
 pub const copy_label = "Copy a link to these figures"
 
-// Presses the button, and returns what it copied.
+// Presses the button once it's ready, and returns what it copied.
 pub fn copy_link(tab: BrowserTab) -> Text {
   tab.set_clipboard("")
-  tab.click(copy_label)
+  go_on(tab, label: copy_label)
   expect becomes_true(1s, () => tab.is_visible("Link copied"))
   tab.copied() else panic("the button says that it has copied")
 }

@@ -28,7 +28,7 @@ pub fn drop_from_address() {
 
 type Stage = offered | copied | refused
 
-pub view Invite(trail: Trail, is_quiet: Bool = false, on.press) {
+pub view Invite(trail: Trail, is_quiet: Bool = false, is_ready: Bool = true, on.press) {
   // Whatever scores a figure, moves an outing on or ends it can save, so copying does none of that.
   claim never uses Storage.set
 
@@ -36,6 +36,7 @@ pub view Invite(trail: Trail, is_quiet: Bool = false, on.press) {
   var link = "{window.location.origin}{window.location.pathname}?forest={code_of(trail)}"
 
   fn copy_link() {
+    if not is_ready { return }
     on.press()
     @stage = if await Copier.copy_text(@link) is :copied { :copied } else { :refused }
     if @stage == :refused { Window.scroll_into_view("link-by-hand") }

@@ -160,7 +160,7 @@ test "a replay lights the figure as it walks, and leaves the score alone" {
   tab = enter_forest()
   play_figure(tab, 0, true)
   (score, body) = (tab.texts(css(".cells dd")), cells_of(figure(0), :body))
-  tab.click("Watch it again")
+  go_on(tab, label: "Watch it again")
   wait(100ms)
   expect mark_at(tab, body[0]).r < 20
 
@@ -172,7 +172,7 @@ test "a replay lights the figure as it walks, and leaves the score alone" {
 test "going on in the middle of a replay doesn't start the next figure early, or light it" {
   tab = enter_forest()
   play_figure(tab, 0, false)
-  tab.click("Watch it again")
+  go_on(tab, label: "Watch it again")
   go_on(tab)
   sample = List.filled_by(60, i => cell(10 + i % 12 * 15, 30 + i / 12 * 15))
   still = moss_at(tab, sample)

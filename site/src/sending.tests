@@ -148,7 +148,7 @@ test "a link that the browser won't copy is shown, at just the verdict where it'
     if number > 0 { go_on(tab) }
     play_figure(tab, number, false)
     expect tab.count(css(".panel input")) == 0
-    tab.click(copy_label)
+    go_on(tab, label: copy_label)
     expect becomes_true(1s, () => tab.count(css(".panel input")) == 1)
     expect figures_set(tab.value("The browser wouldn't copy it, so here it is")) == number + 1
     expect not tab.is_visible("Link copied")

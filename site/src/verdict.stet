@@ -22,7 +22,9 @@ pub view Verdict(entry: Entry) {
   if not @buried.is_empty() {
     <small class="buried">"Too much was painted round the {listed(@buried)}."</small>
   }
-  <div class="actions">
+
+  // A click that comes too soon to act doesn't take the focus either.
+  <div class="actions" on.mousedown={if not game.is_verdict_ready() { event.prevent_default() }}>
     <div class="side-by-side">
       <button on.click={game.replay()}><Icon name={icons.rotate_ccw}/>"Watch it again"</button>
       if not game.outing.is_over() { <button on.click={game.finish()}>"Finish here"</button> }
@@ -38,7 +40,12 @@ pub view Verdict(entry: Entry) {
       if game.outing.is_over() { "See your results" } else { "Next figure" }
     </button>
     // It comes last, so that neither it nor a link to copy by hand pushes that button out of view.
-    <Invite trail={game.trail_so_far} is_quiet={true} on.press={Window.focus("go-on")}/>
+    <Invite
+      trail={game.trail_so_far}
+      is_quiet={true}
+      is_ready={game.is_verdict_ready()}
+      on.press={Window.focus("go-on")}
+    />
   </div>
 }
 
