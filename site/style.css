@@ -116,12 +116,12 @@ button.primary:not(:disabled):hover { background: #cdee7c }
 
 .caption {
   position: absolute;
-  bottom: 0.75rem;
-  left: 0.75rem;
-  padding: 0.3rem 0.9rem;
+  bottom: 12px;
+  left: 12px;
+  padding: 0.3em 0.85em;
   border-radius: 2rem;
   background: rgb(9 18 12 / 0.88);
-  font: italic 1.05rem var(--font-heading);
+  font: italic min(1.05rem, max(17px, 4vmin)) var(--font-heading);
   pointer-events: none;
   animation: appear 0.5s ease-out;
 }
@@ -316,7 +316,7 @@ dialog.confirm button.danger { background: #a3304f; color: #fff }
   .clearing { align-self: center; width: min(100%, (100dvh - 144px) * 1.5) }
 
   .headline { font-size: 1.7rem }
-  .bar { --unit: min(1rem, 5cqi, max(16px, 4dvh)); flex-wrap: wrap; row-gap: 6px; height: auto; padding-block: 12px }
+  .bar { --unit: min(1rem, 5cqi, max(16px, 4dvh)); flex-wrap: wrap; row-gap: 0.4rem; height: auto; padding-block: 12px }
   .bar h1 { font-size: calc(1.55 * var(--unit)) }
   .progress { flex: 1 0 18em; gap: 0.75em; font-size: var(--unit) }
   .progress > small { display: none }

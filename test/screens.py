@@ -55,6 +55,7 @@ def visit_each_screen(tab, figures):
     """Names each screen as it comes to it. A result of 100% is the widest."""
     load(tab, {})
     tab.click("Freeze it")
+    tab.wait_for("standing still")
     yield "the first screen"
     carry_on_after(tab, figures)
     yield "painting"
@@ -69,6 +70,7 @@ def visit_each_screen(tab, figures):
     tab.reload()
     tab.wait_for("Carry on")
     tab.click("Freeze it")
+    tab.wait_for("standing still")
     yield "the offer to carry on"
     tab.click("Journal")
     yield "the journal"
