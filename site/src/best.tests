@@ -1,6 +1,6 @@
 import test_tabs { BrowserTab, becomes_true, css, open_tab }
-import ./frames { KnownSeeds, known_seed }
-import ./helpers { enter_at, enter_forest, go_on, play_figure, play_outing, says_luck }
+import ./frames { KnownSeeds }
+import ./helpers { enter_at, enter_forest, go_on, linked_seed, play_figure, play_outing, says_luck }
 import ./link { code_of }
 import ./samples { first_walks }
 import ./seeds { Seeds }
@@ -15,10 +15,10 @@ fn says_linked(tab: BrowserTab) -> Bool {
 test "a cleared level is remembered, even if the outing is abandoned" {
   set_time_limit(2m)
   tab = enter_at("/")
-  play_figure(tab, 0, true, seed: known_seed)
+  play_figure(tab, 0, true)
   expect open_tab("/").count(css(".best")) == 0
   go_on(tab)
-  play_figure(tab, 1, true, seed: known_seed)
+  play_figure(tab, 1, true)
   tab.reload()
   expect tab.texts(css(".best")) == ["Your best so far is 100% shared motion."]
 }
@@ -27,7 +27,7 @@ test "a worse outing doesn't replace the best, even one that another tab has jus
   set_time_limit(2m)
   tab = enter_at("/")
   tab.store(:local, "best", `{"least_share":35}`)
-  play_outing(tab, "++", seed: known_seed)
+  play_outing(tab, "++")
   expect tab.texts(css(".threshold strong")) == ["100%"]
   expect tab.texts(css(".best")) == ["Your best so far is 35%."]
 }
@@ -36,7 +36,7 @@ test "the game goes on when the best can't be saved" {
   set_time_limit(2m)
   tab = enter_at("/")
   tab.set_storage_full(true)
-  play_outing(tab, "++", seed: known_seed)
+  play_outing(tab, "++")
   expect tab.texts(css(".threshold strong")) == ["100%"]
 }
 
@@ -49,15 +49,15 @@ test "a linked forest sets no best, and the fresh figures after it do" {
 
   tab.click("Go in again")
   expect tab.address() == "/"
-  play_outing(tab, "++", seed: known_seed)
+  play_outing(tab, "++")
   expect tab.texts(css(".best")) == ["Your best so far is 100%."] and not says_linked(tab)
 }
 
 test "nor does a link that spells out its figures, which is never saved and can be passed on" {
   set_time_limit(2m)
-  address = "/?forest={code_of(:opening(first_walks(2, seed: 7)))}"
+  address = "/?forest={code_of(:opening(first_walks(2, seed: linked_seed)))}"
   tab = enter_at(address)
-  play_outing(tab, "++-")
+  play_outing(tab, "++-", seed: linked_seed)
   expect tab.texts(css(".notes h3")) == ["Stag, found", "Fox, found", "Moose, got away"]
   expect tab.texts(css(".threshold strong")) == ["100%"] and says_linked(tab)
   expect tab.stored_keys(:local) == []
@@ -81,7 +81,7 @@ test "a linked forest doesn't better a saved best" {
 test "a link that names no forest gets fresh figures, which count" {
   set_time_limit(2m)
   tab = enter_at("/?forest=oak")
-  play_outing(tab, "++", seed: known_seed)
+  play_outing(tab, "++")
   expect tab.texts(css(".best")) == ["Your best so far is 100%."] and not says_linked(tab)
 }
 
@@ -97,6 +97,6 @@ test "a reload keeps the link until going in again, which takes just the forest 
   expect tab.address() == "/?from=ann#top"
   tab.reload()
   tab.click("Enter the forest")
-  play_outing(tab, "+", seed: known_seed)
+  play_outing(tab, "+")
   expect tab.texts(css(".notes h3")) == ["Stag, found"] and not says_linked(tab)
 }

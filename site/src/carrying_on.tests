@@ -1,5 +1,5 @@
-import test_tabs { BrowserTab, css, open_tab, wait }
-import ./frames { KnownSeeds, known_seed, spread }
+import test_tabs { BrowserTab, css, wait }
+import ./frames { KnownSeeds, spread }
 import ./helpers {
   cell, drag_through, enter_at, go_on, is_painted, moss_at, offer, picture_of, play_figure,
   play_figures, play_outing, standing, wait_for_stop,
@@ -15,7 +15,7 @@ fn says_left(tab: BrowserTab) -> Bool {
 test "a reload at a verdict comes back to it, and the outing still counts" {
   set_time_limit(3m)
   tab = enter_at("/")
-  play_figures(tab, "++-+", seed: known_seed)
+  play_figures(tab, "++-+")
   (verdict, picture) = (tab.texts(css(".panel")), picture_of(tab, "#marks"))
   tab.reload()
   expect offer(tab) == "figure 4, at 70%"
@@ -26,7 +26,7 @@ test "a reload at a verdict comes back to it, and the outing still counts" {
   expect standing(tab) == ("70%", 3, 2) and not says_left(tab)
 
   go_on(tab)
-  play_figure(tab, 4, true, seed: known_seed)
+  play_figure(tab, 4, true)
   go_on(tab, label: "Finish here")
   expect tab.texts(css(".threshold strong")) == ["70%"] and tab.count(css(".notes li")) == 5
   expect tab.texts(css(".best")) == ["Your best so far is 70%."] and tab.count(css(".ends")) == 0
@@ -40,7 +40,7 @@ type Leaving = before_the_walk | in_the_walk | while_painting
 test "a reload before the reveal comes back to the same figure, stopped and unpainted" {
   set_time_limit(3m)
   tab = enter_at("/")
-  play_figures(tab, "+", seed: known_seed)
+  play_figures(tab, "+")
   go_on(tab)
   match each(Leaving.all) {
     :before_the_walk => {}
@@ -64,7 +64,7 @@ test "a reload before the reveal comes back to the same figure, stopped and unpa
   expect moss_at(tab, spread(251)) == still and picture_of(tab, "#marks").all(it => it.a == 0)
   expect tab.is_visible("I saw nothing") and not is_painted(tab, cell(10, 10))
 
-  play_figure(tab, 1, true, seed: known_seed)
+  play_figure(tab, 1, true)
   expect standing(tab) == ("70%", 2, 3)
   go_on(tab)
   expect tab.is_visible("Watch…") and not says_left(tab)
@@ -106,7 +106,7 @@ test "a double click on Carry on doesn't skip the verdict, and a later click goe
 test "a link's page never offers to carry on, and leaves the unfinished outing alone" {
   set_time_limit(3m)
   tab = enter_at("/")
-  play_figures(tab, "+", seed: known_seed)
+  play_figures(tab, "+")
   saved = tab.stored_keys(:local).map(key => (key, tab.stored(:local, key)))
 
   tab.visit("/?forest=7")

@@ -1,7 +1,7 @@
 // The browser refuses two steps in every three, so that each kind of step has to make up for the
 // ones before it. A second tab has the journal open, and shows what has really been saved.
-import test_tabs { BrowserTab, css, open_tab, role }
-import ./frames { KnownSeeds, known_seed }
+import test_tabs { css, open_tab, role }
+import ./frames { KnownSeeds }
 import ./helpers { go_on, listed, listing_of, play_figure }
 import ./samples { played }
 import ./seeds { Seeds }
@@ -27,7 +27,7 @@ test "once any step has found room, what's saved is what the player was shown" {
     has_room = i % 3 == offset
     tab.set_storage_full(not has_room)
     if step is "+" | "-" {
-      play_figure(tab, plan.size, step == "+", seed: known_seed)
+      play_figure(tab, plan.size, step == "+")
       plan += step
     } else {
       go_on(tab, label: step)

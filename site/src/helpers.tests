@@ -4,6 +4,7 @@ import math { tau }
 import test_tabs {
   BoundingBox, BrowserTab, TestColor, becomes_true, css, open_blank_tab, open_tab, wait,
 }
+import ./frames { known_seed }
 import ./grid { Cell, column_of, columns, row_of }
 import ./outline { Outline }
 import ./parts { Part }
@@ -11,7 +12,7 @@ import ./samples { played, sample }
 import ./trail
 import ./walk { Walk }
 
-const linked_seed = 7
+pub const linked_seed = 7
 
 // Where the middle of a cell is, in pixels from the corner of the clearing.
 pub fn pixel_of(tab: BrowserTab, cell: Cell) -> (F64, F64) {
@@ -31,14 +32,10 @@ pub fn moss_at(tab: BrowserTab, cells: [Cell]) -> List<TestColor> {
   })
 }
 
-// A figure, by default in the forest that `enter_forest` opens. They're numbered from 0.
-pub fn walk_of_figure(number: Size, seed: Int = linked_seed) -> Walk {
-  trail.walk_for(seed, number)
-}
+// A figure of the forest that `enter_forest` opens. They're numbered from 0.
+pub fn walk_of_figure(number: Size) -> Walk { trail.walk_for(linked_seed, number) }
 
-pub fn figure(number: Size, seed: Int = linked_seed) -> Outline {
-  walk_of_figure(number, seed: seed).final_outline()
-}
+pub fn figure(number: Size) -> Outline { walk_of_figure(number).final_outline() }
 
 pub fn cells_of(outline: Outline, part: Part) -> List<Cell> {
   List.filled_by(outline.cells.size, cell => Cell(cell)).filter(cell => outline.cells[cell] == part)
@@ -107,20 +104,28 @@ pub fn go_on(tab: BrowserTab, label: Str = "Next figure") {
   tab.click(label)
 }
 
-// Plays one figure, which is found by painting its trunk or else given up.
-pub fn play_figure(tab: BrowserTab, number: Size, finds: Bool, seed: Int = linked_seed) {
+// The seed of the figures that a tab meets. A fresh outing has `known_seed` only under KnownSeeds.
+fn seed_in(tab: BrowserTab) -> Int {
+  if tab.address().contains("?forest={linked_seed}") { linked_seed } else { known_seed }
+}
+
+// Paints the head and body of the figure that has stopped, which is enough to find it.
+pub fn paint_trunk(tab: BrowserTab, number: Size, seed: Int? = none) {
+  outline = trail.walk_for(seed else seed_in(tab), number).final_outline()
+  paint_parts(tab, outline, [:head, :body])
+}
+
+// Plays one figure, which is found or else given up. `seed` is for a link that spells out figures.
+pub fn play_figure(tab: BrowserTab, number: Size, finds: Bool, seed: Int? = none) {
   wait_for_stop(tab)
-  if finds {
-    paint_parts(tab, figure(number, seed: seed), [:head, :body])
-    tab.click("Reveal")
-  } else {
-    tab.click("I saw nothing")
-  }
+  if finds { paint_trunk(tab, number, seed: seed) }
+  tab.click(if finds { "Reveal" } else { "I saw nothing" })
+  expect tab.count(css(".match.found")) == Int(finds)
 }
 
 // Plays from the first figure to the last one's verdict. In `plan`, "+" is a find and "-" is a
 // miss.
-pub fn play_figures(tab: BrowserTab, plan: Str, seed: Int = linked_seed) {
+pub fn play_figures(tab: BrowserTab, plan: Str, seed: Int? = none) {
   for number in 0..plan.size {
     if number > 0 { go_on(tab) }
     play_figure(tab, number, plan[number] == '+', seed: seed)
@@ -128,7 +133,7 @@ pub fn play_figures(tab: BrowserTab, plan: Str, seed: Int = linked_seed) {
 }
 
 // Goes on from there to the results.
-pub fn play_outing(tab: BrowserTab, plan: Str, seed: Int = linked_seed) {
+pub fn play_outing(tab: BrowserTab, plan: Str, seed: Int? = none) {
   play_figures(tab, plan, seed: seed)
   go_on(tab, label: if tab.is_visible("Finish here") { "Finish here" } else { "See your results" })
 }

@@ -1,6 +1,6 @@
 import json
 import test_tabs { BrowserTab, TestColor, becomes_true, css, open_blank_tab, open_tab, wait }
-import ./frames { KnownSeeds, known_seed }
+import ./frames { KnownSeeds }
 import ./helpers {
   enter_at, go_on, listed, offer, open_with, picture_of, says_luck, play_figure, play_figures,
   play_outing, standing,
@@ -21,7 +21,7 @@ test "the journal opens from the first screen and from the results, and leads ba
   expect tab.is_visible("Let it move") and tab.is_focused("Journal")
 
   tab.click("Enter the forest")
-  play_outing(tab, "+-", seed: known_seed)
+  play_outing(tab, "+-")
   results = tab.texts(css(".results"))
   tab.click("Journal")
   expect listed(tab) == ["Not measured (1 of 2)", "70% (4 of 7)", "100% (2 of 5)"]
@@ -50,7 +50,7 @@ test "an outing's day is the player's own, and stays when it's carried on later"
 test "entering the forest ends the unfinished outing, and the new one is listed at its first reveal" {
   set_time_limit(2m)
   tab = enter_at("/")
-  play_figures(tab, "+", seed: known_seed)
+  play_figures(tab, "+")
   go_on(tab)
   wait(2s)
   tab.reload()
@@ -66,7 +66,7 @@ test "entering the forest ends the unfinished outing, and the new one is listed 
 
 test "the unfinished outing offers only to carry on, and on a link's page not even that" {
   tab = enter_at("/")
-  play_figures(tab, "+", seed: known_seed)
+  play_figures(tab, "+")
   tab.visit("/?forest=7")
   tab.click("Journal")
   expect listed(tab) == ["Not measured (1 of 1)"] and tab.is_visible("Unfinished")
@@ -115,7 +115,7 @@ test "the oldest of 20 drops out at a new outing's first reveal, and the best st
   reader.click("Journal")
   expect listed(reader) == List<Text>.filled(19, "100% (2 of 5)") + ["50% (6 of 6)"]
 
-  play_outing(tab, "++---", seed: known_seed)
+  play_outing(tab, "++---")
   expect listed(reader) == List<Text>.filled(20, "100% (2 of 5)")
   expect tab.stored(:local, "journal/1") is none and tab.stored(:local, "journal/2") is not none
   expect tab.texts(css(".best")) == ["Your best so far is 50%."]
@@ -138,11 +138,11 @@ fn report_of(tab: BrowserTab) -> (List<Text>, List<TestColor>, Text?) {
 test "an outing that was carried on is listed once, and shows the same results again" {
   set_time_limit(3m)
   tab = enter_at("/")
-  play_figures(tab, "++-+", seed: known_seed)
+  play_figures(tab, "++-+")
   tab.reload()
   tab.click("Carry on")
   go_on(tab)
-  play_figure(tab, 4, true, seed: known_seed)
+  play_figure(tab, 4, true)
   go_on(tab, label: "Finish here")
   report = report_of(tab)
   expect report.1.size == 5 * 96 and report.2 is some(link) and link.ends_with("/?forest=5")

@@ -1,5 +1,5 @@
 import test_tabs { BrowserTab, becomes_true, css, wait }
-import ./frames { KnownSeeds, cells_unlike, first_carpet, frames_of, known_seed, spread }
+import ./frames { KnownSeeds, cells_unlike, first_carpet, frames_of, spread }
 import ./grid { column_of, row_of }
 import ./helpers {
   cell, cells_of, count_changes, enter_at, enter_forest, figure, gauge_percent, go_on, moss_at,
@@ -75,7 +75,7 @@ test "the word on luck goes with a result of 100%, however it came, and with no 
 
   // It's about this outing's result, and not the best.
   tab.store(:local, "best", `{"least_share":100}`)
-  play_outing(tab, plan, seed: known_seed)
+  play_outing(tab, plan)
   expect tab.texts(css(".threshold strong")) == [share]
   expect says_luck(tab) == (share == "100%")
 }

@@ -46,7 +46,7 @@ test "a friend meets the figures that were revealed, and copying changes nothing
   var verdicts = List<List<Text>>()
   for number in 0..3 {
     if number > 0 { go_on(tab) }
-    play_figure(tab, number, number < 2, seed: known_seed)
+    play_figure(tab, number, number < 2)
     verdicts.push(verdict_of(tab))
   }
 
@@ -59,7 +59,7 @@ test "a friend meets the figures that were revealed, and copying changes nothing
   expect standing(friend) == ("100%", 0, 3)
   for number in 0..3 {
     if number > 0 { go_on(friend) }
-    play_figure(friend, number, number < 2, seed: known_seed)
+    play_figure(friend, number, number < 2)
     expect verdict_of(friend) == verdicts[number]
   }
 
@@ -96,7 +96,7 @@ test "each verdict offers the link afresh, and the outing counts all the same" {
     expect tab.is_visible("Watch…") and not tab.is_visible(copy_label)
     wait_for_stop(tab)
     expect not tab.is_visible(copy_label) and not tab.is_visible("Link copied")
-    play_figure(tab, number, true, seed: known_seed)
+    play_figure(tab, number, true)
     expect tab.is_visible(copy_label) and not tab.is_visible("Link copied")
     if number < 2 { expect figures_set(copy_link(tab)) == number + 1 }
   }
@@ -117,7 +117,7 @@ test "each verdict offers the link afresh, and the outing counts all the same" {
 test "an outing can be carried on after a copy, and gives the same link there" {
   set_time_limit(3m)
   tab = enter_at("/")
-  play_figures(tab, "++-+", seed: known_seed)
+  play_figures(tab, "++-+")
   (verdict, link) = (verdict_of(tab), copy_link(tab))
   tab.reload()
   expect offer(tab) == "figure 4, at 70%"

@@ -1,8 +1,8 @@
 import test_tabs { BrowserTab, css, open_tab, wait }
-import ./frames { KnownSeeds, known_seed }
+import ./frames { KnownSeeds }
 import ./helpers {
-  cell, drag_through, enter_at, enter_forest, figure, go_on, listed, offer, paint_parts,
-  play_figure, play_figures, standing, wait_for_stop,
+  cell, drag_through, enter_at, enter_forest, go_on, listed, offer, paint_trunk, play_figure,
+  play_figures, standing, wait_for_stop,
 }
 import ./journal { Loss }
 import ./seeds { Seeds }
@@ -20,7 +20,7 @@ fn saved_texts(tab: BrowserTab) -> List<Text?> {
 test "carrying on in a second tab takes the outing from the first" with Seeds = KnownSeeds {} {
   set_time_limit(2m)
   first = enter_at("/")
-  play_figures(first, "+", seed: known_seed)
+  play_figures(first, "+")
   go_on(first)
   wait_for_stop(first)
   drag_through(first, [cell(50, 50)])
@@ -76,11 +76,11 @@ test "a tab that was frozen, and heard nothing, still records nothing more"
   set_time_limit(2m)
   label = each("Reveal", "Next figure", "Finish here")
   tab = enter_at("/")
-  play_figures(tab, "+", seed: known_seed)
+  play_figures(tab, "+")
   if label == "Reveal" {
     go_on(tab)
     wait_for_stop(tab)
-    paint_parts(tab, figure(1, seed: known_seed), [:head, :body])
+    paint_trunk(tab, 1)
   }
 
   taken = (tab.stored(:local, "journal/bookmark") else "").replace(`"holder":"`, `"holder":"other`)

@@ -1,5 +1,5 @@
 import test_tabs { BrowserTab, css, open_tab, role }
-import ./frames { KnownSeeds, known_seed }
+import ./frames { KnownSeeds }
 import ./helpers {
   enter_at, go_on, listed, offer, open_with, play_figure, play_figures, play_outing, standing,
 }
@@ -23,7 +23,7 @@ test "with storage full, the game goes on, and says that the outing isn't being 
   set_time_limit(2m)
   tab = open_full("/")
   expect says_unkept(tab)
-  play_outing(tab, "++", seed: known_seed)
+  play_outing(tab, "++")
   expect tab.texts(css(".threshold strong")) == ["100%"] and says_unkept(tab)
 }
 
@@ -59,7 +59,7 @@ test "a step that couldn't be saved can't be taken back by a reload" {
 test "once there's room again, the whole outing is saved" {
   set_time_limit(2m)
   tab = open_full("/")
-  play_figures(tab, "-+", seed: known_seed)
+  play_figures(tab, "-+")
   tab.set_storage_full(false)
   go_on(tab)
   expect not says_unkept(tab)
@@ -119,7 +119,7 @@ test "an outing that clears the last level with the storage full is saved with i
 
   tab.click("Carry on")
   tab.set_storage_full(true)
-  play_figure(tab, 19, true, seed: known_seed)
+  play_figure(tab, 19, true)
   tab.set_storage_full(false)
   go_on(tab, label: "See your results")
   expect listed_after_reload(tab) == ["8% (18 of 20)"]
@@ -158,7 +158,7 @@ test "a late save leaves alone the outing that another tab has begun meanwhile" 
   (is_full_from_start, plan) = (each(false, true), each("", "+"))
   tab = miss_last_unsaved(is_full_from_start)
   other = enter_at("/")
-  play_figures(other, plan, seed: known_seed)
+  play_figures(other, plan)
   go_on(tab, label: "See your results")
 
   // An outing that was never saved has lost its number to the new one.
@@ -185,7 +185,7 @@ test "a best that can't be saved gets no notice but the panel's" {
   set_time_limit(2m)
   tab = open_full("/")
   tab.resize(390, 844)
-  play_figures(tab, "++", seed: known_seed)
+  play_figures(tab, "++")
   expect says_unkept(tab) and tab.count(role(:alert)) == 1
   expect not tab.screen().contains("couldn't be saved")
 }
@@ -203,7 +203,7 @@ test "the next step that finds room saves the best too, unless a better one is t
   if earlier is some(share) { tab.store(:local, "best", "\{\"least_share\":{share}}") }
   tab.set_storage_full(true)
   tab.click("Enter the forest")
-  play_figures(tab, "++", seed: known_seed)
+  play_figures(tab, "++")
   tab.set_storage_full(false)
   go_on(tab, label: label)
   expect listed_after_reload(tab) == ["100% (2 of 2)"]
@@ -214,9 +214,9 @@ test "a refused best outlasts a worse one, from a later outing or another tab, a
   set_time_limit(3m)
   others = each(100, 50)
   tab = open_full("/")
-  play_outing(tab, "++++", seed: known_seed)
+  play_outing(tab, "++++")
   go_on(tab, label: "Go in again")
-  play_figures(tab, "++", seed: known_seed)
+  play_figures(tab, "++")
   tab.store(:local, "best", "\{\"least_share\":{others}}")
   tab.set_storage_full(false)
   go_on(tab, label: "Finish here")

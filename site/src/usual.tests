@@ -1,5 +1,5 @@
 import test_tabs { BrowserTab, css }
-import ./frames { KnownSeeds, known_seed }
+import ./frames { KnownSeeds }
 import ./helpers { gauge_percent, listed, open_with, play_figures, play_outing }
 import ./seeds { Seeds }
 
@@ -30,7 +30,7 @@ test "a third outing measures the usual need, which then shows wherever the best
 
   tab.click("Back")
   tab.click("Enter the forest")
-  play_outing(tab, "+-+++--", seed: known_seed)
+  play_outing(tab, "+-+++--")
   expect tab.texts(css(".best, .usual")) == ["Your best so far is 70%.", "Your usual need is 88%."]
 
   tab.click("Journal")

@@ -1,8 +1,8 @@
 // Two tabs play, reload and take the outing from each other at random, beside a plain model of the
 // rules. A third has the journal open all the while.
 import random
-import test_tabs { BrowserTab, css, open_tab, wait }
-import ./frames { KnownSeeds, known_seed }
+import test_tabs { BrowserTab, css, open_tab }
+import ./frames { KnownSeeds }
 import ./helpers { go_on, listed, listing_of, offer, play_figure, standing }
 import ./outing { share_at }
 import ./samples { played }
@@ -73,7 +73,7 @@ fn perform(tab: BrowserTab, step: Step, figure: Size) {
     :reload => tab.reload()
     :enter => go_on(tab, label: "Enter the forest")
     :carry_on => go_on(tab, label: "Carry on")
-    :find | :miss => play_figure(tab, figure, step == :find, seed: known_seed)
+    :find | :miss => play_figure(tab, figure, step == :find)
     :next => go_on(tab)
     :finish => go_on(tab, label: "Finish here")
     :see_results => go_on(tab, label: "See your results")

@@ -1,5 +1,5 @@
 import test_tabs { becomes_true, css, open_blank_tab, open_tab, wait }
-import ./frames { KnownSeeds, known_seed }
+import ./frames { KnownSeeds }
 import ./grid { Cell, columns }
 import ./helpers {
   count_changes, flicker_warning, is_above, mark_at, moss_at, play_figures, wait_for_stop,
@@ -101,7 +101,7 @@ test "the warning of flicker comes above Carry on too" with Seeds = KnownSeeds {
   tab = open_tab("/")
   tab.set_frame_rate(20)
   tab.click("Enter the forest")
-  play_figures(tab, "+", seed: known_seed)
+  play_figures(tab, "+")
   for (width, height) in phones {
     tab.resize(width, height)
     tab.reload()
