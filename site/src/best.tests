@@ -1,6 +1,8 @@
-import test_tabs { BrowserTab, becomes_true, css, open_tab }
+import test_tabs { BrowserTab, css, open_tab }
 import ./frames { KnownSeeds }
-import ./helpers { enter_at, enter_forest, go_on, linked_seed, play_figure, play_outing, says_luck }
+import ./helpers {
+  copy_link, enter_at, enter_forest, go_on, linked_seed, play_figure, play_outing, says_luck,
+}
 import ./link { code_of }
 import ./samples { first_walks }
 import ./seeds { Seeds }
@@ -32,14 +34,6 @@ test "a worse outing doesn't replace the best, even one that another tab has jus
   expect tab.texts(css(".best")) == ["Your best so far is 35%."]
 }
 
-test "the game goes on when the best can't be saved" {
-  set_time_limit(2m)
-  tab = enter_at("/")
-  tab.set_storage_full(true)
-  play_outing(tab, "++")
-  expect tab.texts(css(".threshold strong")) == ["100%"]
-}
-
 test "a linked forest sets no best, and the fresh figures after it do" {
   set_time_limit(2m)
   tab = enter_forest()
@@ -62,8 +56,7 @@ test "nor does a link that spells out its figures, which is never saved and can 
   expect tab.texts(css(".threshold strong")) == ["100%"] and says_linked(tab)
   expect tab.stored_keys(:local) == []
 
-  tab.click("Copy a link to these figures")
-  expect becomes_true(1s, () => tab.copied()?.ends_with(address) == true)
+  expect copy_link(tab).ends_with(address)
   tab.click("Go in again")
   expect tab.address() == "/"
 }

@@ -2,7 +2,7 @@ import test_tabs { BrowserTab, css, wait }
 import ./frames { KnownSeeds, spread }
 import ./helpers {
   cell, drag_through, enter_at, go_on, is_painted, moss_at, offer, picture_of, play_figure,
-  play_figures, play_outing, standing, wait_for_stop,
+  play_figures, play_outing, press_on_verdict, saved_texts, standing, wait_for_stop,
 }
 import ./seeds { Seeds }
 
@@ -27,7 +27,7 @@ test "a reload at a verdict comes back to it, and the outing still counts" {
 
   go_on(tab)
   play_figure(tab, 4, true)
-  go_on(tab, label: "Finish here")
+  press_on_verdict(tab, "Finish here")
   expect tab.texts(css(".threshold strong")) == ["70%"] and tab.count(css(".notes li")) == 5
   expect tab.texts(css(".best")) == ["Your best so far is 70%."] and tab.count(css(".ends")) == 0
 
@@ -107,13 +107,13 @@ test "a link's page never offers to carry on, and leaves the unfinished outing a
   set_time_limit(3m)
   tab = enter_at("/")
   play_figures(tab, "+")
-  saved = tab.stored_keys(:local).map(key => (key, tab.stored(:local, key)))
+  saved = saved_texts(tab)
 
   tab.visit("/?forest=7")
   expect offer(tab) == "nothing" and tab.count(css(".ends")) == 0
   tab.click("Enter the forest")
   play_outing(tab, "++++")
-  expect tab.stored_keys(:local).map(key => (key, tab.stored(:local, key))) == saved
+  expect saved_texts(tab) == saved
   expect tab.texts(css(".ends"))
     == ["“Go in again” ends your unfinished outing, and begins a new one."]
 

@@ -2,7 +2,7 @@
 // ones before it. A second tab has the journal open, and shows what has really been saved.
 import test_tabs { css, open_tab, role }
 import ./frames { KnownSeeds }
-import ./helpers { go_on, listed, listing_of, play_figure }
+import ./helpers { listed, listing_of, open_with, play_figure, press_on_verdict }
 import ./samples { played }
 import ./seeds { Seeds }
 
@@ -19,9 +19,8 @@ const lost: List<Text> = [
 test "once any step has found room, what's saved is what the player was shown" {
   set_time_limit(5m)
   (steps, offset) = (each(finished, lost), each(0..3))
-  (tab, reader) = (open_tab("/"), open_tab("/"))
+  (tab, reader) = (open_with([]), open_tab("/"))
   reader.click("Journal")
-  tab.set_frame_rate(20)
   var plan = ""
   for i, step in steps + ["Go in again"] {
     has_room = i % 3 == offset
@@ -29,8 +28,10 @@ test "once any step has found room, what's saved is what the player was shown" {
     if step is "+" | "-" {
       play_figure(tab, plan.size, step == "+")
       plan += step
+    } else if step is "Enter the forest" | "Go in again" {
+      tab.click(step)
     } else {
-      go_on(tab, label: step)
+      press_on_verdict(tab, step)
     }
 
     // Nothing floats over the page, where it could hide a button or the clearing.

@@ -1,9 +1,7 @@
 // What the page tests share.
 import json
 import math { tau }
-import test_tabs {
-  BoundingBox, BrowserTab, TestColor, becomes_true, css, open_blank_tab, open_tab, wait,
-}
+import test_tabs { BoundingBox, BrowserTab, TestColor, becomes_true, css, open_blank_tab, wait }
 import ./frames { known_seed }
 import ./grid { Cell, column_of, columns, row_of }
 import ./outline { Outline }
@@ -43,13 +41,40 @@ pub fn cells_of(outline: Outline, part: Part) -> List<Cell> {
 
 pub fn cell(column: Int, row: Int) -> Cell { row * columns + column }
 
+pub type WindowSize = (Int, Int)
+
+// One frame to a tick plays a walk at its usual pace, with less work.
+fn load(tab: BrowserTab, address: Str) {
+  tab.visit(address)
+  tab.set_frame_rate(20)
+}
+
+// Opens the first screen with these outings saved and ended, in the order that they were played.
+pub fn open_with(plans: [Str], address: Str = "/") -> BrowserTab {
+  tab = open_blank_tab()
+  for i, plan in plans {
+    tab.store(:local, "journal/{i + 1}", json.encode(sample(plan)))
+  }
+
+  load(tab, address)
+  tab
+}
+
 pub fn enter_forest() -> BrowserTab { enter_at("/?forest={linked_seed}") }
 
-pub fn enter_at(address: Str) -> BrowserTab {
-  tab = open_tab(address)
-
-  // One frame to a tick plays a walk at its usual pace, with less work.
-  tab.set_frame_rate(20)
+// Opens a tab, and begins an outing. With `is_full`, the browser refuses to save from the start.
+pub fn enter_at(
+  address: Str,
+  browser: Str = "tab",
+  window: WindowSize? = none,
+  has_touch: Bool = false,
+  is_full: Bool = false,
+) -> BrowserTab {
+  tab = open_blank_tab(browser: browser)
+  if has_touch { tab.add_touch_screen() }
+  if window is some((width, height)) { tab.resize(width, height) }
+  load(tab, address)
+  if is_full { tab.set_storage_full(true) }
   tab.click("Enter the forest")
   tab
 }
@@ -99,10 +124,25 @@ pub fn paint_disc(tab: BrowserTab, column: Int, row: Int, radius: F64) {
   }))
 }
 
-pub fn go_on(tab: BrowserTab, label: Str = "Next figure") {
-  wait(600ms)
+// Covers the stag of `enter_forest` with a shapeless blob, which gets the longest verdict.
+pub fn reveal_blob(tab: BrowserTab) {
+  wait_for_stop(tab)
+  paint_disc(tab, 62, 54, 35.5)
+  tab.click("Reveal")
+}
+
+// No button on a verdict acts in its first half second.
+pub fn wait_out_verdict_pause() { wait(600ms) }
+
+pub fn press_on_verdict(tab: BrowserTab, label: Str) {
+  expect is_at_verdict(tab)
+  wait_out_verdict_pause()
   tab.click(label)
 }
+
+fn is_at_verdict(tab: BrowserTab) -> Bool { tab.count(css(".match")) == 1 }
+
+pub fn go_on(tab: BrowserTab) { press_on_verdict(tab, "Next figure") }
 
 // The seed of the figures that a tab meets. A fresh outing has `known_seed` only under KnownSeeds.
 fn seed_in(tab: BrowserTab) -> Int {
@@ -135,7 +175,8 @@ pub fn play_figures(tab: BrowserTab, plan: Str, seed: Int? = none) {
 // Goes on from there to the results.
 pub fn play_outing(tab: BrowserTab, plan: Str, seed: Int? = none) {
   play_figures(tab, plan, seed: seed)
-  go_on(tab, label: if tab.is_visible("Finish here") { "Finish here" } else { "See your results" })
+  label = if tab.is_visible("Finish here") { "Finish here" } else { "See your results" }
+  press_on_verdict(tab, label)
 }
 
 pub const copy_label = "Copy a link to these figures"
@@ -143,12 +184,26 @@ pub const copy_label = "Copy a link to these figures"
 // Presses the button once it's ready, and returns what it copied.
 pub fn copy_link(tab: BrowserTab) -> Text {
   tab.set_clipboard("")
-  go_on(tab, label: copy_label)
+  if is_at_verdict(tab) { wait_out_verdict_pause() }
+  tab.click(copy_label)
   expect becomes_true(1s, () => tab.is_visible("Link copied"))
   tab.copied() else panic("the button says that it has copied")
 }
 
 pub fn flicker_warning() -> Text { css(".panel small", showing: "flicker") }
+
+// Whether all of this is in the window, and none of it is under the clearing.
+pub fn is_in_view(tab: BrowserTab, target: Str, window: WindowSize) -> Bool {
+  (box, clearing) = (tab.bounding_box(target), css("#moss"))
+  is_covered =
+    target != clearing and tab.count(clearing) > 0 and box.overlaps(tab.bounding_box(clearing))
+
+  box.x >= 0.0
+    and box.y >= 0.0
+    and box.x + box.width <= F64(window.0)
+    and box.y + box.height <= F64(window.1)
+    and not is_covered
+}
 
 pub fn is_above(upper: BoundingBox, lower: BoundingBox) -> Bool {
   upper.y + upper.height <= lower.y
@@ -191,16 +246,15 @@ pub fn picture_of(tab: BrowserTab, canvas: Str) -> List<TestColor> {
   })
 }
 
-// Opens the first screen with these outings saved and ended, in the order that they were played.
-pub fn open_with(plans: [Str], address: Str = "/") -> BrowserTab {
-  tab = open_blank_tab()
-  for i, plan in plans {
-    tab.store(:local, "journal/{i + 1}", json.encode(sample(plan)))
-  }
+pub fn saved_texts(tab: BrowserTab) -> List<(Text, Text?)> {
+  tab.stored_keys(:local).map(key => (key, tab.stored(:local, key)))
+}
 
-  tab.visit(address)
-  tab.set_frame_rate(20)
-  tab
+// Opens the journal, and clears it.
+pub fn clear_journal(tab: BrowserTab) {
+  tab.click("Journal")
+  tab.click("Clear the journal")
+  tab.click("Clear it")
 }
 
 // The journal's outings, each as in "70% (4 of 7)".

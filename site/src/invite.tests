@@ -1,5 +1,5 @@
 import test_tabs { becomes_true, css }
-import ./helpers { enter_forest, play_outing }
+import ./helpers { copy_label, enter_forest, play_outing }
 
 // Refuses the first request, and grants the rest.
 shared type WaryCopier { has_refused: Bool = false }
@@ -16,13 +16,13 @@ test "a link that the browser won't copy is shown instead, until a later try wor
   play_outing(tab, "-")
   expect tab.count(css(".threshold input")) == 0
 
-  tab.click("Copy a link to these figures")
+  tab.click(copy_label)
   expect becomes_true(1s, () => tab.count(css(".threshold input")) == 1)
   link = tab.value("The browser wouldn't copy it, so here it is")
   expect link.starts_with("http") and link.ends_with("/?forest=7")
   expect not tab.is_visible("Link copied")
 
-  tab.click("Copy a link to these figures")
+  tab.click(copy_label)
   expect becomes_true(1s, () => tab.is_visible("Link copied"))
   expect tab.count(css(".threshold input")) == 0
 }

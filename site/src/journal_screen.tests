@@ -1,9 +1,9 @@
 import json
-import test_tabs { BrowserTab, TestColor, becomes_true, css, open_blank_tab, open_tab, wait }
+import test_tabs { BrowserTab, TestColor, css, open_blank_tab, open_tab, wait }
 import ./frames { KnownSeeds }
 import ./helpers {
-  enter_at, go_on, listed, offer, open_with, picture_of, says_luck, play_figure, play_figures,
-  play_outing, standing,
+  copy_link, enter_at, go_on, listed, offer, open_with, picture_of, play_figure, play_figures,
+  play_outing, press_on_verdict, says_luck, standing,
 }
 import ./samples { sample }
 import ./seeds { Seeds }
@@ -122,16 +122,13 @@ test "the oldest of 20 drops out at a new outing's first reveal, and the best st
 }
 
 // What the results show of an outing, with its pictures and its link.
-fn report_of(tab: BrowserTab) -> (List<Text>, List<TestColor>, Text?) {
+fn report_of(tab: BrowserTab) -> (List<Text>, List<TestColor>, Text) {
   pictures =
     List.filled_by(tab.count(css(".notes canvas")), i => ".notes li:nth-child({i + 1}) canvas")
-  tab.set_clipboard("")
-  tab.click("Copy a link to these figures")
-  expect becomes_true(1s, () => tab.is_visible("Link copied"))
   (
     tab.texts(css(".threshold :is(strong, .lead, .best), .tallies, .notes")),
     pictures.flat_map(picture => picture_of(tab, picture)),
-    tab.copied(),
+    copy_link(tab),
   )
 }
 
@@ -143,9 +140,9 @@ test "an outing that was carried on is listed once, and shows the same results a
   tab.click("Carry on")
   go_on(tab)
   play_figure(tab, 4, true)
-  go_on(tab, label: "Finish here")
+  press_on_verdict(tab, "Finish here")
   report = report_of(tab)
-  expect report.1.size == 5 * 96 and report.2 is some(link) and link.ends_with("/?forest=5")
+  expect report.1.size == 5 * 96 and report.2.ends_with("/?forest=5")
 
   tab.reload()
   tab.click("Journal")
@@ -164,8 +161,7 @@ test "each ended outing opens its own results, by keyboard too, beside a damaged
     tab.press_in(button, "enter")
     expect tab.texts(css(".threshold strong")) == [share] and tab.count(css(".notes li")) == figures
     expect says_luck(tab) == (share == "100%")
-    tab.click("Copy a link to these figures")
-    expect becomes_true(1s, () => tab.copied()?.ends_with("/?forest={seed}") == true)
+    expect copy_link(tab).ends_with("/?forest={seed}")
     tab.press_in("Back to the journal", "enter")
     expect tab.is_focused(button)
   }

@@ -1,7 +1,8 @@
 // Tries each screen in windows of many shapes, on both sides of each size where the styles change.
 import test_tabs { BoundingBox, BrowserTab, css, open_tab }
 import ./helpers {
-  cell, drag_through, enter_forest, flicker_warning, is_above, open_with, paint_disc, wait_for_stop,
+  WindowSize, cell, drag_through, enter_at, enter_forest, flicker_warning, is_above, is_in_view,
+  open_with, reveal_blob, wait_for_stop,
 }
 
 with test_tabs
@@ -13,30 +14,26 @@ fn holds(box: BoundingBox, x: F64, y: F64) -> Bool {
   box.x <= x <= box.x + box.width and box.y <= y <= box.y + box.height
 }
 
-fn is_within(box: BoundingBox, window: BoundingBox) -> Bool {
-  holds(window, box.x, box.y) and holds(window, box.x + box.width, box.y + box.height)
-}
-
 // Whether this button's middle is in the window, with no other button or the clearing over it.
 fn is_in_reach(
   button: BoundingBox,
   buttons: [BoundingBox],
   clearing: BoundingBox,
-  window: BoundingBox,
+  window: WindowSize,
 ) -> Bool {
   (x, y) = (button.x + button.width / 2.0, button.y + button.height / 2.0)
-  holds(window, x, y)
+  holds(BoundingBox { x: 0, y: 0, width: F64(window.0), height: F64(window.1) }, x, y)
     and not holds(clearing, x, y)
     and buttons.count(other => holds(other, x, y)) == 1
 }
 
 // Scrolls down from the top until the whole clearing has shown and each button has been in reach.
-fn can_use_all(tab: BrowserTab, window: BoundingBox) -> Bool {
+fn can_use_all(tab: BrowserTab, window: WindowSize) -> Bool {
   tab.scroll_by(css("#moss"), 0, -5000)
   var was_reached = List.filled(tab.count(css("button")), false), has_shown = false
   for _ in 0..30 {
     (buttons, clearing) = (tab.bounding_boxes(css("button")), tab.bounding_box(css("#moss")))
-    has_shown = has_shown or is_within(clearing, window)
+    has_shown = has_shown or is_in_view(tab, css("#moss"), window)
     for i, button in buttons {
       if is_in_reach(button, buttons, clearing, window) { was_reached[i] = true }
     }
@@ -48,42 +45,39 @@ fn can_use_all(tab: BrowserTab, window: BoundingBox) -> Bool {
   false
 }
 
-// A blob gets the longest verdict.
 type Screen = welcome | sent_back | painting | carried_on | verdict | blob_verdict
 
 fn open_screen(screen: Screen) -> BrowserTab {
-  if screen is :sent_back | :carried_on {
-    tab = open_with(["++++", "++++", "++++"])
-    tab.store(:local, "best", `{"least_share":70}`)
-    tab.click("Freeze it")
-    tab.click("Enter the forest")
-    other = open_tab("/")
-    other.click("Carry on")
-    other.close()
-    if screen == :carried_on { tab.click("Carry on") }
-    return tab
+  match screen {
+    :welcome => {
+      tab = open_with([])
+      tab.click("Freeze it")
+      tab
+    }
+    :sent_back | :carried_on => {
+      tab = open_with(["++++", "++++", "++++"])
+      tab.store(:local, "best", `{"least_share":70}`)
+      tab.click("Freeze it")
+      tab.click("Enter the forest")
+      other = open_tab("/")
+      other.click("Carry on")
+      other.close()
+      if screen == :carried_on { tab.click("Carry on") }
+      tab
+    }
+    :painting | :verdict => {
+      tab = enter_at("/")
+      wait_for_stop(tab)
+      drag_through(tab, [cell(50, 50)])
+      if screen == :verdict { tab.click("Reveal") }
+      tab
+    }
+    :blob_verdict => {
+      tab = enter_forest()
+      reveal_blob(tab)
+      tab
+    }
   }
-
-  if screen == :blob_verdict {
-    tab = enter_forest()
-    wait_for_stop(tab)
-    paint_disc(tab, 62, 54, 35.5)
-    tab.click("Reveal")
-    return tab
-  }
-
-  tab = open_tab("/")
-  tab.set_frame_rate(20)
-  if screen == :welcome {
-    tab.click("Freeze it")
-    return tab
-  }
-
-  tab.click("Enter the forest")
-  wait_for_stop(tab)
-  drag_through(tab, [cell(50, 50)])
-  if screen == :verdict { tab.click("Reveal") }
-  tab
 }
 
 test "in any window, the whole clearing shows, every button is in reach, and nothing runs off the side" {
@@ -93,8 +87,7 @@ test "in any window, the whole clearing shows, every button is in reach, and not
   for width in widths {
     for height in heights {
       tab.resize(width, height)
-      window = BoundingBox { x: 0, y: 0, width: F64(width), height: F64(height) }
-      if tab.overflows_horizontally(css("html")) or not can_use_all(tab, window) {
+      if tab.overflows_horizontally(css("html")) or not can_use_all(tab, (width, height)) {
         unusable.push((width, height))
       }
     }
@@ -137,13 +130,12 @@ test "at any width, nothing in the journal is cut off or runs off the side" {
     expect not tab.overflows_horizontally(css("html, .box, .outings div, .outings td"))
 
     tab.click("Clear the journal")
-    window = BoundingBox { x: 0, y: 0, width: F64(width), height: 640 }
-    expect is_within(tab.bounding_box(css("dialog")), window)
+    expect is_in_view(tab, css("dialog"), (width, 640))
     tab.click("Keep it")
 
     tab.click(css(".outings tr:last-child button"))
     expect not tab.overflows_horizontally(css("html, .box"))
-    expect is_within(tab.bounding_box("Back to the journal"), window)
+    expect is_in_view(tab, "Back to the journal", (width, 640))
     tab.click("Back to the journal")
   }
 }

@@ -2,7 +2,8 @@ import test_tabs { css, wait }
 import ./frames { spread }
 import ./helpers {
   cell, cells_of, count_changes, drag_through, enter_forest, figure, gauge_percent, go_on,
-  is_painted, mark_at, moss_at, paint_disc, paint_parts, play_figure, point_at_cell, wait_for_stop,
+  is_painted, mark_at, moss_at, paint_disc, paint_parts, play_figure, point_at_cell,
+  press_on_verdict, reveal_blob, wait_for_stop,
 }
 import ./outline { area }
 
@@ -89,14 +90,12 @@ test "painting the figure finds it, and the parts that were left out are unseen"
 
 test "a shapeless blob finds the stag, and is told why it saw no part" {
   tab = enter_forest()
-  wait_for_stop(tab)
-  paint_disc(tab, 62, 54, 35.5)
-  tab.click("Reveal")
+  reveal_blob(tab)
   expect tab.is_visible("You found the stag.") and tab.count(css(".parts .unseen")) == 6
   expect tab.texts(css(".buried"))
     == ["Too much was painted round the antlers, head, neck, body, tail and legs."]
 
-  go_on(tab, label: "Finish here")
+  press_on_verdict(tab, "Finish here")
   expect tab.texts(css(".tallies dd")) == List.filled(6, "1 of 1")
   expect tab.texts(css(".notes .unseen")) == ["Unseen: antlers, head, neck, body, tail, legs"]
   expect tab.has_text(
@@ -160,7 +159,7 @@ test "a replay lights the figure as it walks, and leaves the score alone" {
   tab = enter_forest()
   play_figure(tab, 0, true)
   (score, body) = (tab.texts(css(".cells dd")), cells_of(figure(0), :body))
-  go_on(tab, label: "Watch it again")
+  press_on_verdict(tab, "Watch it again")
   wait(100ms)
   expect mark_at(tab, body[0]).r < 20
 
@@ -172,7 +171,7 @@ test "a replay lights the figure as it walks, and leaves the score alone" {
 test "going on in the middle of a replay doesn't start the next figure early, or light it" {
   tab = enter_forest()
   play_figure(tab, 0, false)
-  go_on(tab, label: "Watch it again")
+  press_on_verdict(tab, "Watch it again")
   go_on(tab)
   sample = List.filled_by(60, i => cell(10 + i % 12 * 15, 30 + i / 12 * 15))
   still = moss_at(tab, sample)

@@ -1,9 +1,9 @@
-import test_tabs { BrowserTab, becomes_true, css, wait }
+import test_tabs { BrowserTab, css, wait }
 import ./frames { KnownSeeds, cells_unlike, first_carpet, frames_of, spread }
 import ./grid { column_of, row_of }
 import ./helpers {
-  cell, cells_of, count_changes, enter_at, enter_forest, figure, gauge_percent, go_on, moss_at,
-  play_figure, play_outing, says_luck, wait_for_stop, walk_of_figure,
+  cell, cells_of, copy_link, count_changes, enter_at, enter_forest, figure, gauge_percent, moss_at,
+  play_figure, play_outing, press_on_verdict, says_luck, wait_for_stop, walk_of_figure,
 }
 import ./seeds { Seeds }
 
@@ -83,15 +83,12 @@ test "the word on luck goes with a result of 100%, however it came, and with no 
 test "the link leads to the same figures, and going in again leads to others" {
   tab = enter_forest()
   play_outing(tab, "-")
-  tab.click("Copy a link to these figures")
-  expect becomes_true(1s, () => tab.is_visible("Link copied"))
-  expect tab.copied() is some(link) and link.starts_with("http") and link.ends_with("/?forest=7")
+  link = copy_link(tab)
+  expect link.starts_with("http") and link.ends_with("/?forest=7")
 
   tab.click("Go in again")
   play_outing(tab, "-")
-  tab.click("Copy a link to these figures")
-  expect becomes_true(1s, () => tab.is_visible("Link copied"))
-  expect tab.copied() is some(next) and not next.ends_with("/?forest=7")
+  expect not copy_link(tab).ends_with("/?forest=7")
 }
 
 // How many of 100 points along the top of the clearing change in one tick of the next walk.
@@ -119,7 +116,7 @@ test "fewer flecks keep step at the deeper levels, and clearing the last one end
     expect cells_unlike(tab, carpet, spread(251)) == []
 
     play_figure(tab, number, true)
-    go_on(tab, label: if number == 15 { "See your results" } else { "Next figure" })
+    press_on_verdict(tab, if number == 15 { "See your results" } else { "Next figure" })
   }
 
   expect tab.texts(css(".threshold strong")) == ["8%"] and not says_luck(tab)

@@ -1,10 +1,11 @@
 // The link on a verdict.
 import json
-import test_tabs { BrowserTab, becomes_true, css, open_blank_tab, open_tab, wait }
+import test_tabs { BrowserTab, becomes_true, css, open_tab, wait }
 import ./frames { KnownSeeds, known_seed }
 import ./helpers {
-  copy_label, copy_link, enter_at, enter_forest, go_on, listed, offer, open_with, paint_disc,
-  picture_of, play_figure, play_figures, standing, wait_for_stop,
+  WindowSize, copy_label, copy_link, enter_at, enter_forest, go_on, is_in_view, listed, offer,
+  open_with, picture_of, play_figure, play_figures, press_on_verdict, reveal_blob, saved_texts,
+  standing, wait_for_stop, wait_out_verdict_pause,
 }
 import ./invite { Copier }
 import ./link { trail_of }
@@ -25,19 +26,8 @@ fn figures_set(link: Str, seed: Int = known_seed) -> Int {
   List.filled_by(20, number => trail.walk(number) == walks[number]).find(false) else 20
 }
 
-fn follow(link: Str, browser: Str) -> BrowserTab {
-  tab = open_tab("/?forest={code_in(link)}", browser: browser)
-  tab.set_frame_rate(20)
-  tab.click("Enter the forest")
-  tab
-}
-
 fn verdict_of(tab: BrowserTab) -> List<Text> {
   tab.texts(css(".panel :is(hgroup, .match, .cells, .parts)"))
-}
-
-fn saved_texts(tab: BrowserTab) -> List<Text?> {
-  tab.stored_keys(:local).map(key => tab.stored(:local, key))
 }
 
 test "a friend meets the figures that were revealed, and copying changes nothing" {
@@ -55,7 +45,7 @@ test "a friend meets the figures that were revealed, and copying changes nothing
   expect verdict_of(tab) == verdicts[2] and picture_of(tab, "#marks") == picture
   expect standing(tab) == ("70%", 2, 2) and saved_texts(tab) == saved and tab.address() == "/"
 
-  friend = follow(link, "friend")
+  friend = enter_at("/?forest={code_in(link)}", browser: "friend")
   expect standing(friend) == ("100%", 0, 3)
   for number in 0..3 {
     if number > 0 { go_on(friend) }
@@ -64,7 +54,7 @@ test "a friend meets the figures that were revealed, and copying changes nothing
   }
 
   expect picture_of(friend, "#marks") == picture and code_in(copy_link(friend)) == code_in(link)
-  go_on(friend, label: "Finish here")
+  press_on_verdict(friend, "Finish here")
   expect friend.texts(css(".threshold strong")) == ["100%"] and friend.count(css(".best")) == 0
   friend.click("Journal")
   expect listed(friend) == []
@@ -79,7 +69,7 @@ test "opening my own link gives no look at my next figure, and plays on to its o
   seen = (picture_of(peek, "#marks"), peek.texts(css(".cells dd")))
   go_on(peek)
   play_figure(peek, 2, false)
-  go_on(peek, label: "See your results")
+  press_on_verdict(peek, "See your results")
   peek.close()
 
   go_on(tab)
@@ -101,7 +91,7 @@ test "each verdict offers the link afresh, and the outing counts all the same" {
     if number < 2 { expect figures_set(copy_link(tab)) == number + 1 }
   }
 
-  go_on(tab, label: "Finish here")
+  press_on_verdict(tab, "Finish here")
   expect tab.texts(css(".threshold strong")) == ["70%"]
   expect tab.texts(css(".best")) == ["Your best so far is 70%."]
   link = copy_link(tab)
@@ -148,13 +138,13 @@ test "a link that the browser won't copy is shown, at just the verdict where it'
     if number > 0 { go_on(tab) }
     play_figure(tab, number, false)
     expect tab.count(css(".panel input")) == 0
-    go_on(tab, label: copy_label)
+    press_on_verdict(tab, copy_label)
     expect becomes_true(1s, () => tab.count(css(".panel input")) == 1)
     expect figures_set(tab.value("The browser wouldn't copy it, so here it is")) == number + 1
     expect not tab.is_visible("Link copied")
   }
 
-  go_on(tab, label: "See your results")
+  press_on_verdict(tab, "See your results")
   expect tab.count(css(".notes li")) == 3 and tab.count(css("input")) == 0
 }
 
@@ -181,39 +171,21 @@ test "outings that were saved before verdicts had links give theirs" {
 }
 
 test "an outing that isn't being kept gives its link too" {
-  tab = open_tab("/")
-  tab.set_frame_rate(20)
-  tab.set_storage_full(true)
-  tab.click("Enter the forest")
+  tab = enter_at("/", is_full: true)
   play_figures(tab, "-")
   expect figures_set(copy_link(tab)) == 1 and tab.count(css(".unkept")) == 1
 }
 
 const windows = [(1280, 800), (390, 844), (844, 390)]
 
-// A blob gets the longest verdict.
-fn open_blob_verdict(window: (Int, Int)) -> BrowserTab {
-  tab = open_blank_tab()
-  tab.add_touch_screen()
-  tab.resize(window.0, window.1)
-  tab.visit("/?forest=7")
-  tab.set_frame_rate(20)
-  tab.click("Enter the forest")
-  wait_for_stop(tab)
-  paint_disc(tab, 62, 54, 35.5)
-  tab.click("Reveal")
-  wait(600ms)
+fn open_blob_verdict(window: WindowSize) -> BrowserTab {
+  tab = enter_at("/?forest=7", window: window, has_touch: true)
+  reveal_blob(tab)
+  wait_out_verdict_pause()
   tab
 }
 
-fn is_in_view(tab: BrowserTab, target: Str, window: (Int, Int)) -> Bool {
-  box = tab.bounding_box(target)
-  box.y >= 0.0
-    and box.y + box.height <= F64(window.1)
-    and not box.overlaps(tab.bounding_box(css("#moss")))
-}
-
-fn is_ready_to_go_on(tab: BrowserTab, window: (Int, Int)) -> Bool {
+fn is_ready_to_go_on(tab: BrowserTab, window: WindowSize) -> Bool {
   tab.is_focused("Next figure") and is_in_view(tab, "Next figure", window)
 }
 

@@ -1,8 +1,8 @@
 import test_tabs { BrowserTab, css, open_tab, wait }
 import ./frames { KnownSeeds }
 import ./helpers {
-  cell, drag_through, enter_at, enter_forest, go_on, listed, offer, paint_trunk, play_figure,
-  play_figures, standing, wait_for_stop,
+  cell, clear_journal, drag_through, enter_at, enter_forest, go_on, listed, offer, paint_trunk,
+  play_figure, play_figures, press_on_verdict, saved_texts, standing, wait_for_stop,
 }
 import ./journal { Loss }
 import ./seeds { Seeds }
@@ -11,10 +11,6 @@ with test_tabs
 
 fn was_sent_back(tab: BrowserTab, loss: Loss) -> Bool {
   tab.is_visible("Enter the forest") and tab.texts(css(".notice")) == [loss.reason]
-}
-
-fn saved_texts(tab: BrowserTab) -> List<Text?> {
-  tab.stored_keys(:local).map(key => tab.stored(:local, key))
 }
 
 test "carrying on in a second tab takes the outing from the first" with Seeds = KnownSeeds {} {
@@ -86,7 +82,7 @@ test "a tab that was frozen, and heard nothing, still records nothing more"
   taken = (tab.stored(:local, "journal/bookmark") else "").replace(`"holder":"`, `"holder":"other`)
   tab.store(:local, "journal/bookmark", taken, is_heard: false)
   saved = saved_texts(tab)
-  go_on(tab, label: label)
+  if label == "Reveal" { tab.click(label) } else { press_on_verdict(tab, label) }
   expect was_sent_back(tab, :carried_on) and saved_texts(tab) == saved
 }
 
@@ -97,8 +93,8 @@ test "a linked outing, and one that has ended, go on when another tab begins" {
   linked = enter_forest()
   fresh = enter_at("/")
   play_figure(linked, 0, false)
-  go_on(linked, label: "Finish here")
-  go_on(ended, label: "See your results")
+  press_on_verdict(linked, "Finish here")
+  press_on_verdict(ended, "See your results")
   expect linked.count(css(".notes li")) == 1 and ended.count(css(".notes li")) == 3
 
   // Nor do they take the new outing away.
@@ -107,9 +103,7 @@ test "a linked outing, and one that has ended, go on when another tab begins" {
 }
 
 test "an outing that isn't being kept still ends when another tab begins one" {
-  first = open_tab("/")
-  first.set_storage_full(true)
-  first.click("Enter the forest")
+  first = enter_at("/", is_full: true)
   first.set_storage_full(false)
   _ = enter_at("/")
   expect was_sent_back(first, :replaced)
@@ -118,10 +112,7 @@ test "an outing that isn't being kept still ends when another tab begins one" {
 test "clearing the journal in another tab ends the outing, which doesn't come back" {
   first = enter_at("/")
   if each(false, true) { play_figures(first, "-") }
-  second = open_tab("/")
-  second.click("Journal")
-  second.click("Clear the journal")
-  second.click("Clear it")
+  clear_journal(open_tab("/"))
   wait(6s)
   expect was_sent_back(first, :ended) and offer(first) == "nothing" and saved_texts(first) == []
 }

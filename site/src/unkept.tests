@@ -1,7 +1,8 @@
 import test_tabs { BrowserTab, css, open_tab, role }
 import ./frames { KnownSeeds }
 import ./helpers {
-  enter_at, go_on, listed, offer, open_with, play_figure, play_figures, play_outing, standing,
+  clear_journal, enter_at, go_on, listed, offer, open_with, play_figure, play_figures, play_outing,
+  press_on_verdict, standing,
 }
 import ./seeds { Seeds }
 
@@ -11,23 +12,17 @@ fn says_unkept(tab: BrowserTab) -> Bool {
   tab.is_visible("This browser won't save, so this outing isn't being kept.")
 }
 
-fn open_full(address: Str) -> BrowserTab {
-  tab = open_tab(address)
-  tab.set_frame_rate(20)
-  tab.set_storage_full(true)
-  tab.click("Enter the forest")
-  tab
-}
-
 test "with storage full, the game goes on, and says that the outing isn't being kept" {
   set_time_limit(2m)
-  tab = open_full("/")
+  tab = enter_at("/", is_full: true)
   expect says_unkept(tab)
   play_outing(tab, "++")
   expect tab.texts(css(".threshold strong")) == ["100%"] and says_unkept(tab)
 }
 
-test "a linked outing has nothing to save" { expect not says_unkept(open_full("/?forest=7")) }
+test "a linked outing has nothing to save" {
+  expect not says_unkept(enter_at("/?forest=7", is_full: true))
+}
 
 type Step = a_look | a_miss | carrying_on | a_new_outing
 
@@ -58,7 +53,7 @@ test "a step that couldn't be saved can't be taken back by a reload" {
 
 test "once there's room again, the whole outing is saved" {
   set_time_limit(2m)
-  tab = open_full("/")
+  tab = enter_at("/", is_full: true)
   play_figures(tab, "-+")
   tab.set_storage_full(false)
   go_on(tab)
@@ -79,7 +74,7 @@ fn listed_after_reload(tab: BrowserTab) -> List<Text> {
 // Stays at a third miss that the browser has refused, and makes room. It has saved the first two
 // unless it was full from the start.
 fn miss_last_unsaved(is_full_from_start: Bool) -> BrowserTab {
-  tab = if is_full_from_start { open_full("/") } else { enter_at("/") }
+  tab = enter_at("/", is_full: is_full_from_start)
   play_figures(tab, "--")
   go_on(tab)
   tab.set_storage_full(true)
@@ -92,7 +87,7 @@ fn miss_last_unsaved(is_full_from_start: Bool) -> BrowserTab {
 test "See your results saves a last verdict that was refused" {
   set_time_limit(2m)
   tab = miss_last_unsaved(each(false, true))
-  go_on(tab, label: "See your results")
+  press_on_verdict(tab, "See your results")
   expect tab.is_visible("Go in again") and tab.count(css(".notice")) == 0
   tab.click("Journal")
   expect listed(tab) == ["Not measured (0 of 3)"]
@@ -103,7 +98,7 @@ test "if there's still no room, the results say that the outing isn't being kept
   set_time_limit(2m)
   tab = miss_last_unsaved(false)
   tab.set_storage_full(true)
-  go_on(tab, label: "See your results")
+  press_on_verdict(tab, "See your results")
   expect tab.is_visible("Go in again") and says_unkept(tab)
 }
 
@@ -121,15 +116,9 @@ test "an outing that clears the last level with the storage full is saved with i
   tab.set_storage_full(true)
   play_figure(tab, 19, true)
   tab.set_storage_full(false)
-  go_on(tab, label: "See your results")
+  press_on_verdict(tab, "See your results")
   expect listed_after_reload(tab) == ["8% (18 of 20)"]
   expect tab.texts(css(".best")) == ["Your best so far is 8%."]
-}
-
-fn clear_journal(tab: BrowserTab) {
-  tab.click("Journal")
-  tab.click("Clear the journal")
-  tab.click("Clear it")
 }
 
 test "an ended outing that another tab has cleared stays out of the journal, saved or not" {
@@ -138,18 +127,18 @@ test "an ended outing that another tab has cleared stays out of the journal, sav
   tab = if was_saved { enter_at("/") } else { miss_last_unsaved(false) }
   if was_saved { play_figures(tab, "---") }
   clear_journal(open_tab("/"))
-  go_on(tab, label: "See your results")
+  press_on_verdict(tab, "See your results")
   expect tab.count(css(".notes li")) == 3 and says_unkept(tab) == not was_saved
   expect listed_after_reload(tab) == []
 }
 
 test "going in again doesn't save an outing that was cleared from its own results" {
-  tab = open_full("/")
+  tab = enter_at("/", is_full: true)
   play_outing(tab, "-")
   tab.set_storage_full(false)
   clear_journal(tab)
   tab.click("Back")
-  go_on(tab, label: "Go in again")
+  tab.click("Go in again")
   expect listed_after_reload(tab) == []
 }
 
@@ -159,7 +148,7 @@ test "a late save leaves alone the outing that another tab has begun meanwhile" 
   tab = miss_last_unsaved(is_full_from_start)
   other = enter_at("/")
   play_figures(other, plan)
-  go_on(tab, label: "See your results")
+  press_on_verdict(tab, "See your results")
 
   // An outing that was never saved has lost its number to the new one.
   expect tab.count(css(".notes li")) == 3 and says_unkept(tab) == is_full_from_start
@@ -173,7 +162,7 @@ test "carrying on another tab's outing from the results saves this one first" {
   set_time_limit(2m)
   tab = miss_last_unsaved(false)
   tab.set_storage_full(true)
-  go_on(tab, label: "See your results")
+  press_on_verdict(tab, "See your results")
   tab.set_storage_full(false)
   play_figures(enter_at("/"), "-")
   tab.click("Journal")
@@ -183,8 +172,7 @@ test "carrying on another tab's outing from the results saves this one first" {
 
 test "a best that can't be saved gets no notice but the panel's" {
   set_time_limit(2m)
-  tab = open_full("/")
-  tab.resize(390, 844)
+  tab = enter_at("/", window: (390, 844), is_full: true)
   play_figures(tab, "++")
   expect says_unkept(tab) and tab.count(role(:alert)) == 1
   expect not tab.screen().contains("couldn't be saved")
@@ -205,7 +193,7 @@ test "the next step that finds room saves the best too, unless a better one is t
   tab.click("Enter the forest")
   play_figures(tab, "++")
   tab.set_storage_full(false)
-  go_on(tab, label: label)
+  press_on_verdict(tab, label)
   expect listed_after_reload(tab) == ["100% (2 of 2)"]
   expect tab.texts(css(".best")) == ["Your best so far is {earlier else 100}%."]
 }
@@ -213,13 +201,13 @@ test "the next step that finds room saves the best too, unless a better one is t
 test "a refused best outlasts a worse one, from a later outing or another tab, and not a better" {
   set_time_limit(3m)
   others = each(100, 50)
-  tab = open_full("/")
+  tab = enter_at("/", is_full: true)
   play_outing(tab, "++++")
-  go_on(tab, label: "Go in again")
+  tab.click("Go in again")
   play_figures(tab, "++")
   tab.store(:local, "best", "\{\"least_share\":{others}}")
   tab.set_storage_full(false)
-  go_on(tab, label: "Finish here")
+  press_on_verdict(tab, "Finish here")
   expect tab.texts(css(".best")) == ["Your best so far is {min(70, others)}%."]
   expect tab.stored(:local, "best") == "\{\"least_share\":{min(70, others)}}"
   expect tab.count(role(:alert)) == 0

@@ -3,7 +3,9 @@
 import random
 import test_tabs { BrowserTab, css, open_tab }
 import ./frames { KnownSeeds }
-import ./helpers { go_on, listed, listing_of, offer, play_figure, standing }
+import ./helpers {
+  go_on, listed, listing_of, offer, open_with, play_figure, press_on_verdict, standing,
+}
 import ./outing { share_at }
 import ./samples { played }
 import ./seeds { Seeds }
@@ -71,13 +73,13 @@ fn Model.follow(edit self, tab: Int, step: Step) {
 fn perform(tab: BrowserTab, step: Step, figure: Size) {
   match step {
     :reload => tab.reload()
-    :enter => go_on(tab, label: "Enter the forest")
-    :carry_on => go_on(tab, label: "Carry on")
+    :enter => tab.click("Enter the forest")
+    :carry_on => tab.click("Carry on")
     :find | :miss => play_figure(tab, figure, step == :find)
     :next => go_on(tab)
-    :finish => go_on(tab, label: "Finish here")
-    :see_results => go_on(tab, label: "See your results")
-    :go_in_again => go_on(tab, label: "Go in again")
+    :finish => press_on_verdict(tab, "Finish here")
+    :see_results => press_on_verdict(tab, "See your results")
+    :go_in_again => tab.click("Go in again")
   }
 
   // A figure walks only when it's first met.
@@ -113,9 +115,8 @@ fn expect_screen(tab: BrowserTab, screen: Screen, model: Model) {
 test "whatever two tabs do, each figure counts once, and coming back gives nothing" {
   set_time_limit(5m)
   var rng = random.new(each(1, 2, 3)), model = Model {}, turn = 0
-  (tabs, reader) = ([open_tab("/"), open_tab("/")], open_tab("/"))
+  (tabs, reader) = ([open_with([]), open_with([])], open_tab("/"))
   reader.click("Journal")
-  for tab in tabs { tab.set_frame_rate(20) }
   for _ in 0..50 {
     if rng.chance(0.25) { turn = 1 - turn }
     steps = model.steps(turn)

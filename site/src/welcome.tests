@@ -2,7 +2,8 @@ import test_tabs { becomes_true, css, open_blank_tab, open_tab, wait }
 import ./frames { KnownSeeds }
 import ./grid { Cell, columns }
 import ./helpers {
-  count_changes, flicker_warning, is_above, mark_at, moss_at, play_figures, wait_for_stop,
+  count_changes, enter_at, flicker_warning, is_above, is_in_view, mark_at, moss_at, play_figures,
+  wait_for_stop,
 }
 import ./seeds { Seeds }
 
@@ -87,20 +88,17 @@ const phones = [(390, 664), (360, 640), (844, 340)]
 
 test "on a phone, a newcomer sees the warning of flicker above the button, without scrolling" {
   set_time_limit(2m)
-  (width, height) = each(phones)
+  window = each(phones)
   tab = open_blank_tab()
-  tab.resize(width, height)
+  tab.resize(window.0, window.1)
   tab.visit(each("/", "/?forest=7"))
-  (warning, button) = (tab.bounding_box(flicker_warning()), tab.bounding_box("Enter the forest"))
-  expect warning.y >= 0.0 and is_above(warning, button) and button.y + button.height <= F64(height)
-  expect not warning.overlaps(tab.bounding_box(css("#moss")))
+  expect is_above(tab.bounding_box(flicker_warning()), tab.bounding_box("Enter the forest"))
+  expect is_in_view(tab, flicker_warning(), window) and is_in_view(tab, "Enter the forest", window)
 }
 
 test "the warning of flicker comes above Carry on too" with Seeds = KnownSeeds {} {
   set_time_limit(2m)
-  tab = open_tab("/")
-  tab.set_frame_rate(20)
-  tab.click("Enter the forest")
+  tab = enter_at("/")
   play_figures(tab, "+")
   for (width, height) in phones {
     tab.resize(width, height)
