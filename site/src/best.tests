@@ -1,7 +1,8 @@
-import test_tabs { BrowserTab, css, open_tab }
+import test_tabs { BrowserTab, css, open_tab, role }
 import ./frames { KnownSeeds }
 import ./helpers {
-  copy_link, enter_at, enter_forest, go_on, linked_seed, play_figure, play_outing, says_luck,
+  copy_link, enter_at, enter_forest, go_on, linked_seed, play_figure, play_figures, play_outing,
+  says_luck,
 }
 import ./link { code_of }
 import ./samples { first_walks }
@@ -32,6 +33,21 @@ test "a worse outing doesn't replace the best, even one that another tab has jus
   play_outing(tab, "++")
   expect tab.texts(css(".threshold strong")) == ["100%"]
   expect tab.texts(css(".best")) == ["Your best so far is 35%."]
+}
+
+test "a damaged best is passed over in silence, and the next result replaces it" {
+  set_time_limit(2m)
+  tab = enter_at("/")
+  play_figures(tab, "+")
+  go_on(tab)
+  tab.store(:local, "best", each("moss", `{"least_share":101}`))
+  tab.reload()
+  expect tab.count(css(".best, .notice")) == 0 and tab.count(role(:alert)) == 0
+
+  tab.click("Carry on")
+  play_figure(tab, 1, true)
+  tab.reload()
+  expect tab.texts(css(".best")) == ["Your best so far is 100% shared motion."]
 }
 
 test "a linked forest sets no best, and the fresh figures after it do" {

@@ -1,9 +1,12 @@
+import json
 import test_tabs { BrowserTab, css, wait }
 import ./frames { KnownSeeds, spread }
 import ./helpers {
-  cell, drag_through, enter_at, go_on, is_painted, moss_at, offer, picture_of, play_figure,
-  play_figures, play_outing, press_on_verdict, saved_texts, standing, wait_for_stop,
+  cell, drag_through, enter_at, go_on, is_painted, moss_at, offer, open_with, picture_of,
+  play_figure, play_figures, play_outing, press_on_verdict, saved_texts, standing, store_bookmark,
+  wait_for_stop,
 }
+import ./samples { sample }
 import ./seeds { Seeds }
 
 with test_tabs, Seeds = KnownSeeds {}
@@ -33,6 +36,19 @@ test "a reload at a verdict comes back to it, and the outing still counts" {
 
   tab.reload()
   expect offer(tab) == "nothing" and tab.count(css(".ends")) == 0
+}
+
+test "an exact painting comes back as a perfect match, with every part seen" {
+  tab = open_with([])
+  tab.store(:local, "journal/1", json.encode(sample("+", seed: 7, left_out: none)))
+  store_bookmark(tab, number: 1, seed: 7, figures_met: 1)
+  tab.click("Carry on")
+  expect tab.texts(css(".match strong, .cells dd")) == ["100%", "2,050", "0", "0"]
+
+  press_on_verdict(tab, "Finish here")
+  expect tab.texts(css(".notes li :is(h3, small)"))
+    == ["Stag, found", "100% match, at 100% motion", "Every part seen"]
+  expect tab.texts(css(".tallies dd")) == List.filled(6, "0 of 1")
 }
 
 type Leaving = before_the_walk | in_the_walk | while_painting

@@ -246,6 +246,15 @@ pub fn picture_of(tab: BrowserTab, canvas: Str) -> List<TestColor> {
   })
 }
 
+// Leaves a saved outing unfinished, with a bookmark that's written as every version has written it.
+pub fn store_bookmark(tab: BrowserTab, number: Int, seed: Int, figures_met: Int) {
+  tab.store(
+    :local,
+    "journal/bookmark",
+    "\{\"number\":{number},\"day\":\"2027-02-14\",\"seed\":{seed},\"figures_met\":{figures_met},\"holder\":\"old\"}",
+  )
+}
+
 pub fn saved_texts(tab: BrowserTab) -> List<(Text, Text?)> {
   tab.stored_keys(:local).map(key => (key, tab.stored(:local, key)))
 }

@@ -1,11 +1,12 @@
 import json
-import test_tabs { BrowserTab, TestColor, css, open_blank_tab, open_tab, wait }
+import test_tabs { BrowserTab, TestColor, css, open_blank_tab, open_tab, role, wait }
+import time { Date }
 import ./frames { KnownSeeds }
 import ./helpers {
   copy_link, enter_at, go_on, listed, offer, open_with, picture_of, play_figure, play_figures,
   play_outing, press_on_verdict, says_luck, standing,
 }
-import ./samples { sample }
+import ./samples { sample, sample_day }
 import ./seeds { Seeds }
 
 with test_tabs, Seeds = KnownSeeds {}
@@ -103,6 +104,18 @@ test "a damaged outing can't be carried on as if it had revealed nothing" {
   tab.store(:local, "journal/1", "moss")
   tab.reload()
   expect offer(tab) == "nothing"
+}
+
+test "an outing whose bookmark is damaged is listed as ended" {
+  set_time_limit(2m)
+  tab = enter_at("/")
+  play_figures(tab, "++-")
+  tab.store(:local, "journal/bookmark", "moss")
+  tab.reload()
+  expect offer(tab) == "nothing"
+  tab.click("Journal")
+  expect listed(tab) == ["100% (2 of 3)"] and not tab.is_visible("Unfinished")
+  expect tab.texts(css(".outings tbody button")) == ["Results"]
 }
 
 test "the oldest of 20 drops out at a new outing's first reveal, and the best stays" {
@@ -218,4 +231,20 @@ test "the list keeps the order of play, whatever the clock said" {
 
   tab.click("Journal")
   expect listed(tab) == ["Not measured (0 of 1)", "Not measured (1 of 1)", "100% (2 of 2)"]
+}
+
+test "the list and its buttons have names, and its headings don't sort it" {
+  tab = open_with(["++++---"])
+  tab.store(:local, "journal/2", json.encode(sample("++", day: Date { ..sample_day, day: 15 })))
+  tab.click("Journal")
+  expect tab.name_of(role(:table)) == "Your outings, newest first"
+  for i, heading in ["Began", "Result", "Found"] {
+    target = css(".outings th:nth-child({i + 1})")
+    expect tab.texts(target) == [heading]
+    tab.click(target)
+    expect listed(tab) == ["100% (2 of 2)", "70% (4 of 7)"]
+  }
+
+  expect [1, 2].map(row => tab.name_of(css(".outings tr:nth-child({row}) button")))
+    == ["Results of Feb 15, 2027: 100%, 2 of 2 found", "Results of Feb 14, 2027: 70%, 4 of 7 found"]
 }

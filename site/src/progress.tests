@@ -37,3 +37,19 @@ test "the figures get harder only after two finds in a row" {
   go_on(tab)
   expect tab.has_text(css(".prompt"), "Only 70% of its flecks") and rustles(tab)
 }
+
+test "each miss puts out a lantern, and the last leads only to the results" {
+  set_time_limit(2m)
+  tab = enter_forest()
+  for number, (outlook, lanterns) in [
+    ("A lantern goes out. You have 2 left.", "2 lanterns left"),
+    ("A lantern goes out. You have 1 left.", "1 lantern left"),
+    ("Your last lantern has gone out.", "0 lanterns left"),
+  ] {
+    if number > 0 { go_on(tab) }
+    play_figure(tab, number, false)
+    expect tab.texts(css(".outlook")) == [outlook] and tab.name_of(css(".lanterns")) == lanterns
+    expect tab.is_visible("See your results") == (number == 2)
+    expect tab.is_visible("Finish here") == (number < 2)
+  }
+}

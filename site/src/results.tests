@@ -2,8 +2,8 @@ import test_tabs { BrowserTab, css, wait }
 import ./frames { KnownSeeds, cells_unlike, first_carpet, frames_of, spread }
 import ./grid { column_of, row_of }
 import ./helpers {
-  cell, cells_of, copy_link, count_changes, enter_at, enter_forest, figure, gauge_percent, moss_at,
-  play_figure, play_outing, press_on_verdict, says_luck, wait_for_stop, walk_of_figure,
+  cell, cells_of, copy_link, count_changes, enter_at, enter_forest, figure, gauge_percent, go_on,
+  moss_at, play_figure, play_outing, press_on_verdict, says_luck, wait_for_stop, walk_of_figure,
 }
 import ./seeds { Seeds }
 
@@ -116,9 +116,12 @@ test "fewer flecks keep step at the deeper levels, and clearing the last one end
     expect cells_unlike(tab, carpet, spread(251)) == []
 
     play_figure(tab, number, true)
-    press_on_verdict(tab, if number == 15 { "See your results" } else { "Next figure" })
+    if number < 15 { go_on(tab) }
   }
 
+  expect tab.texts(css(".outlook")) == ["That was the deepest level of the forest."]
+  expect not tab.is_visible("Finish here")
+  press_on_verdict(tab, "See your results")
   expect tab.texts(css(".threshold strong")) == ["8%"] and not says_luck(tab)
   expect tab.has_text(css(".threshold"), "The forest has nothing fainter.")
 }

@@ -4,6 +4,7 @@ import ./grid { Cell, cell_count }
 import ./kept { SavedFigure, SavedOuting }
 import ./outing { Outing }
 import ./painting { Painting }
+import ./parts { Part }
 import ./score { Score }
 import ./trail
 import ./walk { Walk }
@@ -17,14 +18,19 @@ pub fn played(plan: Str) -> Outing {
   outing
 }
 
-// A find paints all of its figure but the legs, and a miss paints nothing.
-pub fn sample(plan: Str, seed: Int = 5, day: Date = sample_day) -> SavedOuting {
+// A find paints all of its figure but the part that's `left_out`, and a miss paints nothing.
+pub fn sample(
+  plan: Str,
+  seed: Int = 5,
+  day: Date = sample_day,
+  left_out: Part? = :legs,
+) -> SavedOuting {
   figures = List.filled_by(plan.size, number => {
     outline = trail.walk_for(seed, number).final_outline()
     var painting = Painting()
     if plan[number] == '+' {
       cells = List.filled_by(cell_count, cell => Cell(cell))
-      painting.paint(cells.filter(cell => outline.cells[cell] is some(part) and part != :legs))
+      painting.paint(cells.filter(cell => outline.cells[cell] is some(part) and part != left_out))
     }
 
     SavedFigure { paint: painting.packed(), score: Score.of(painting, outline) }

@@ -5,7 +5,7 @@ import ./frames { KnownSeeds, known_seed }
 import ./helpers {
   WindowSize, copy_label, copy_link, enter_at, enter_forest, go_on, is_in_view, listed, offer,
   open_with, picture_of, play_figure, play_figures, press_on_verdict, reveal_blob, saved_texts,
-  standing, wait_for_stop, wait_out_verdict_pause,
+  standing, store_bookmark, wait_for_stop, wait_out_verdict_pause,
 }
 import ./invite { Copier }
 import ./link { trail_of }
@@ -152,12 +152,7 @@ test "outings that were saved before verdicts had links give theirs" {
   set_time_limit(2m)
   tab = open_with(["++---"])
   tab.store(:local, "journal/2", json.encode(sample("++-", seed: 9)))
-  tab.store(
-    :local,
-    "journal/bookmark",
-    `{"number":2,"day":"2027-02-14","seed":9,"figures_met":3,"holder":"old"}`,
-  )
-
+  store_bookmark(tab, number: 2, seed: 9, figures_met: 3)
   tab.reload()
   tab.click("Journal")
   expect listed(tab) == ["100% (2 of 3)", "100% (2 of 5)"]

@@ -11,6 +11,8 @@ fn ready_to_paint() -> BrowserTab {
   tab
 }
 
+fn chosen_tool(tab: BrowserTab) -> List<Text> { tab.texts(css(".tool[aria-pressed=true]")) }
+
 test "an outline fills itself when it's let go" {
   tab = ready_to_paint()
   tab.click("Outline")
@@ -31,7 +33,7 @@ test "the eraser rubs out only what it touches, and is put away for the next fig
 
   tab.click("Reveal")
   go_on(tab)
-  expect tab.texts(css(".tool[aria-pressed=true]")) == ["Brush"]
+  expect chosen_tool(tab) == ["Brush"]
 }
 
 test "the slider and the bracket keys size the brush" {
@@ -42,6 +44,35 @@ test "the slider and the bracket keys size the brush" {
   for _ in 0..20 { tab.press("[") }
   drag_through(tab, [cell(80, 30)])
   expect is_painted(tab, cell(81, 30)) and not is_painted(tab, cell(83, 30))
+}
+
+test "the size stops at 12, and is kept while the outline tool has no use for it" {
+  tab = ready_to_paint()
+  expect tab.value("Size") == "5"
+  for _ in 0..10 { tab.press("]") }
+  expect tab.value("Size") == "12"
+
+  tab.press("o")
+  expect chosen_tool(tab) == ["Outline"] and tab.is_disabled("Size")
+  expect tab.is_visible("Draw round the figure, and the loop fills itself.")
+  tab.press("b")
+  expect chosen_tool(tab) == ["Brush"] and tab.is_enabled("Size") and tab.value("Size") == "12"
+}
+
+test "the latest 50 strokes can be undone" {
+  set_time_limit(2m)
+  tab = ready_to_paint()
+  tab.type("Size", "2")
+  dabs = List.filled_by(52, i => cell(10 + i % 13 * 10, 10 + i / 13 * 10))
+  for dab in dabs { drag_through(tab, [dab]) }
+  for _ in 0..50 {
+    expect tab.is_enabled("Undo")
+    tab.press("ctrl+z")
+  }
+
+  expect tab.is_disabled("Undo") and dabs.filter(it => is_painted(tab, it)) == dabs[..2]
+  tab.press("ctrl+shift+z")
+  expect dabs.filter(it => is_painted(tab, it)) == dabs[..3]
 }
 
 test "a stroke or a clearing can be undone and redone, but not from the next figure" {

@@ -2,7 +2,7 @@ import test_tabs { BrowserTab, css, open_tab, role }
 import ./frames { KnownSeeds }
 import ./helpers {
   clear_journal, enter_at, go_on, listed, offer, open_with, play_figure, play_figures, play_outing,
-  press_on_verdict, standing,
+  press_on_verdict, standing, store_bookmark,
 }
 import ./seeds { Seeds }
 
@@ -106,12 +106,7 @@ test "an outing that clears the last level with the storage full is saved with i
   set_time_limit(2m)
   tab = open_with(["+-+-" + "+".repeat(15)])
   tab.store(:local, "best", `{"least_share":12}`)
-  tab.store(
-    :local,
-    "journal/bookmark",
-    `{"number":1,"day":"2027-02-14","seed":5,"figures_met":20,"holder":"old"}`,
-  )
-
+  store_bookmark(tab, number: 1, seed: 5, figures_met: 20)
   tab.click("Carry on")
   tab.set_storage_full(true)
   play_figure(tab, 19, true)
