@@ -16,6 +16,9 @@ import time
 COLUMNS, ROWS = 192, 128
 PATIENCE_SECONDS = 120
 
+# No button on a verdict acts in its first half second.
+VERDICT_PAUSE_SECONDS = 0.6
+
 
 class QuietHandler(http.server.SimpleHTTPRequestHandler):
     def log_message(self, *_):
@@ -139,20 +142,33 @@ class Tab:
     def box(self, element):
         return self.call(f"() => {element}.getBoundingClientRect().toJSON()")
 
+    def texts(self, selector):
+        return self.call("it => [...document.querySelectorAll(it)].map(it => it.innerText)", selector)
+
     def visit(self, address):
+        """Opens the first screen. The old page is emptied, so that it can't pass for the new."""
         self.call("() => document.body.replaceChildren()")
         self.send("Page.navigate", url=self.site + address)
         self.wait_for("Enter the forest")
+
+    def leave_site(self):
+        self.send("Page.navigate", url="about:blank")
 
     def enter_forest(self):
         self.visit("/?forest=7")
         self.click("Enter the forest")
 
+    def give_up_figure(self):
+        self.wait_for("It has stopped.")
+        self.click("I saw nothing")
+
+    def wait_out_verdict_pause(self):
+        time.sleep(VERDICT_PAUSE_SECONDS)
+
     def verdict_counts(self):
         """The cells that are painted inside, painted outside and left unpainted."""
         self.wait_for("Cells painted inside")
-        texts = self.call("() => [...document.querySelectorAll('.cells dd')].map(it => it.innerText)")
-        return [int(text.replace(",", "")) for text in texts]
+        return [int(text.replace(",", "")) for text in self.texts(".cells dd")]
 
     def press_menu_key(self):
         for event in ["rawKeyDown", "keyUp"]:

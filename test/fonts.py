@@ -1,8 +1,6 @@
 #!/usr/bin/env python3
 """Plays a figure to its results with a large default font."""
 
-import time
-
 from chromium import Mouse, open_tab, stroke
 from measures import LARGE_FONTS, USUAL_FONT, add_measures, set_font
 from saves import carry_on_after, figures_of
@@ -40,7 +38,7 @@ def play_figure(tab, window, font):
     stroke(Mouse(tab), (52, 58), (100, 58))
     press(tab, "Reveal")
     assert tab.verdict_counts()[0] > 400, f"the stroke misses the stag {where}"
-    time.sleep(0.6)
+    tab.wait_out_verdict_pause()
     press(tab, "Finish here")
     tab.wait_for("Go in again")
     return watched["width"]
@@ -52,7 +50,7 @@ def watch_second_level(tab):
     tab.resize(381, 1004)
     carry_on_after(tab, figures_of(tab, "++"))
     tab.click("I saw nothing")
-    time.sleep(0.6)
+    tab.wait_out_verdict_pause()
     press(tab, "Next figure")
     watch(tab, "at the second level")
 

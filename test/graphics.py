@@ -4,6 +4,7 @@
 import time
 
 from chromium import Mouse, open_tab, stroke
+from pixels import call_with_picture_tools, screenshot
 
 # These put the canvases on a GPU that's made of software, and keep them there however often it crashes.
 FLAGS = ["--use-angle=swiftshader", "--enable-gpu", "--ignore-gpu-blocklist", "--disable-gpu-process-crash-limit"]
@@ -18,23 +19,14 @@ WATCH_CANVASES = """() => {
 TOLERANCE = 2
 
 GREATEST_CHANGE = """async (...screenshots) => {
-  const [before, after] = await Promise.all(screenshots.map(async text => {
-    const picture = await createImageBitmap(new Blob([Uint8Array.from(atob(text), it => it.charCodeAt(0))]))
-    const pen = new OffscreenCanvas(picture.width, picture.height).getContext('2d', { willReadFrequently: true })
-    pen.drawImage(picture, 0, 0)
-    return pen.getImageData(0, 0, picture.width, picture.height).data
-  }))
+  const pictures = await Promise.all(screenshots.map(decode))
+  const [before, after] = pictures.map(it => pixelsOf(it.width, it.height, pen => pen.drawImage(it, 0, 0)))
   return before.reduce((most, value, i) => Math.max(most, Math.abs(value - after[i])), 0)
 }"""
 
 
-def screenshot(tab):
-    """Reading a canvas's own pixels would move it off the GPU."""
-    tab.settle()
-    return tab.send("Page.captureScreenshot")["data"]
-
-
 def comes_back(tab):
+    """Goes by screenshots, since reading a canvas's own pixels would move it off the GPU."""
     # By now anything that fades in is there.
     time.sleep(1)
     before = screenshot(tab)
@@ -46,7 +38,7 @@ def comes_back(tab):
     for _ in range(3):
         time.sleep(0.5)
         after = screenshot(tab)
-        if after != before and tab.call(GREATEST_CHANGE, before, after) > TOLERANCE:
+        if after != before and call_with_picture_tools(tab, GREATEST_CHANGE, before, after) > TOLERANCE:
             return False
     return True
 
@@ -76,9 +68,8 @@ def visit_each_picture(tab):
 
     tab.click("Enter the forest")
     for label in ["Next figure", "Finish here"]:
-        tab.wait_for("It has stopped.")
-        tab.click("I saw nothing")
-        time.sleep(0.6)
+        tab.give_up_figure()
+        tab.wait_out_verdict_pause()
         tab.click(label)
     yield "on the results"
 

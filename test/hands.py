@@ -3,19 +3,8 @@
 
 import itertools
 
-from chromium import COLUMNS, ROWS, Finger, Keyboard, Mouse, Pen, Tab, drag, open_tab, stroke
-
-PAINTED_CELLS = """(columns, rows) => {
-  const canvas = document.querySelector("#marks"), size = canvas.width / columns
-  const { data } = canvas.getContext("2d").getImageData(0, 0, canvas.width, canvas.height)
-  const cells = Array.from({ length: columns * rows }, (_, i) => [i % columns, Math.floor(i / columns)])
-  return cells.filter(([x, y]) => data[4 * size * ((y + 0.5) * canvas.width + x + 0.5) + 3] > 0)
-}"""
-
-
-def painting(tab):
-    tab.settle()
-    return {tuple(cell) for cell in tab.call(PAINTED_CELLS, COLUMNS, ROWS)}
+from chromium import Finger, Keyboard, Mouse, Pen, Tab, drag, open_tab, stroke
+from pixels import painted_cells
 
 
 def undo_all(tab):
@@ -25,7 +14,7 @@ def undo_all(tab):
     while not tab.is_disabled("Undo"):
         tab.click("Undo")
         steps += 1
-    assert not painting(tab)
+    assert not painted_cells(tab)
     return steps
 
 
@@ -46,17 +35,17 @@ def prepare(tab, tool, start):
 def a_pen_takes_the_brush_from_a_palm(tab):
     palm = Finger(tab)
     drag(palm, (20, 100), (50, 100))
-    assert (35, 100) in painting(tab)
+    assert (35, 100) in painted_cells(tab)
     stroke(Pen(tab), (120, 20), (150, 20))
     palm.move((80, 100))
     palm.lift()
-    painted = painting(tab)
+    painted = painted_cells(tab)
     assert all(115 <= x <= 155 and 15 <= y <= 25 for x, y in painted), "the palm left paint"
     assert {(x, 20) for x in range(120, 151)} <= painted, "the pen didn't paint"
     assert undo_all(tab) == 1
 
     stroke(palm, (80, 100))
-    assert (80, 100) in painting(tab) and undo_all(tab) == 1
+    assert (80, 100) in painted_cells(tab) and undo_all(tab) == 1
 
 
 def a_menu_ends_the_mouses_stroke(tab):
@@ -64,12 +53,12 @@ def a_menu_ends_the_mouses_stroke(tab):
     drag(mouse, (20, 20), (40, 20))
     mouse.open_menu()
     mouse.move((80, 20))
-    painted = painting(tab)
+    painted = painted_cells(tab)
     assert (30, 20) in painted and (70, 20) not in painted, "the brush stuck"
     assert undo_all(tab) == 1
 
     stroke(mouse, (70, 20))
-    assert (70, 20) in painting(tab) and undo_all(tab) == 1
+    assert (70, 20) in painted_cells(tab) and undo_all(tab) == 1
 
 
 PATHS = [[(20, 100), (50, 100), (50, 70), (80, 70)], [(110, 20), (140, 20), (140, 50), (170, 50)]]
@@ -80,9 +69,9 @@ def two_hands_leave_one_stroke(tab, tool, kinds):
     first, the painting, the brush and the steps to undo are as if the winner had been alone."""
     winner = 1 if kinds == (Finger, Pen) else 0
     prepare(tab, tool, PATHS[0][0])
-    before = painting(tab)
+    before = painted_cells(tab)
     stroke(kinds[winner](tab), *PATHS[winner])
-    alone = painting(tab)
+    alone = painted_cells(tab)
     assert alone != before
 
     for order in [(0, 1), (1, 0)]:
@@ -97,7 +86,7 @@ def two_hands_leave_one_stroke(tab, tool, kinds):
             if kinds == (Finger, Pen) and i != winner:
                 assert brush(tab) == place, f"{case}: the palm moved the brush"
             hands[i].lift()
-        assert painting(tab) == alone, case
+        assert painted_cells(tab) == alone, case
         assert undo_all(tab) == 2, case
 
 
@@ -107,7 +96,7 @@ def only_the_mouse_is_let_go(tab, tool, kind, interrupt):
     is_let_go = kind == Mouse and interrupt != Tab.move_focus
     prepare(tab, tool, PATHS[0][0])
     stroke(kind(tab), *PATHS[0][: 3 if is_let_go else 4])
-    undisturbed = painting(tab)
+    undisturbed = painted_cells(tab)
 
     tab.click("Undo")
     hand = kind(tab)
@@ -115,14 +104,14 @@ def only_the_mouse_is_let_go(tab, tool, kind, interrupt):
     interrupt(tab)
     hand.move(PATHS[0][3])
     if is_let_go:
-        assert painting(tab) == undisturbed, case
+        assert painted_cells(tab) == undisturbed, case
     hand.lift()
-    assert painting(tab) == undisturbed and undo_all(tab) == 2, case
+    assert painted_cells(tab) == undisturbed and undo_all(tab) == 2, case
 
 
 def a_pen_on_a_button_takes_back_the_palm_too(tab, label):
     prepare(tab, "Brush", PATHS[0][0])
-    before = painting(tab)
+    before = painted_cells(tab)
     palm = Finger(tab)
     drag(palm, *PATHS[0][:3])
     Pen(tab).tap(label)
@@ -130,7 +119,7 @@ def a_pen_on_a_button_takes_back_the_palm_too(tab, label):
         assert sum(tab.verdict_counts()[:2]) == len(before), label
     else:
         palm.move(PATHS[0][3])
-        assert painting(tab) == before, label
+        assert painted_cells(tab) == before, label
     palm.lift()
 
 

@@ -5,13 +5,10 @@ and two tabs that act at once."""
 import time
 
 from chromium import Tab, open_tab
-from saves import carry_on_after, figures_of, load, outing
-
-LONGEST_PLAN = "+-+-" + "+" * 16
+from saves import LONGEST_PLAN, carry_on_after, figures_of, load, outing, saved_count
 
 # It polls by messages, since a timer runs late in a tab that isn't in front.
-CLICK_AT = """(label, time) => {
-  const button = [...document.querySelectorAll('button')].find(it => it.innerText.trim() == label)
+CLICK_AT = """(button, time) => {
   const { port1, port2 } = new MessageChannel()
   window.pressed = new Promise(done => {
     port1.onmessage = () => Date.now() < time ? port2.postMessage(0) : done(button.click())
@@ -35,50 +32,41 @@ REFUSE_BEST = """() => {
 }"""
 
 
-def texts(tab, selector):
-    return tab.call("it => [...document.querySelectorAll(it)].map(it => it.innerText)", selector)
-
-
 def try_longest_link(tab, figures):
     """Copies the link at the longest outing's last verdict, by the real clipboard, and opens it."""
     tab.send("Browser.grantPermissions", permissions=["clipboardReadWrite", "clipboardSanitizedWrite"])
-    time.sleep(0.6)
+    tab.wait_out_verdict_pause()
     tab.click("Copy a link to these figures")
     tab.wait_for("Link copied")
     link = tab.call("() => navigator.clipboard.readText()")
     assert len(link.removeprefix(f"{tab.site}/?forest=")) == 16 * len(figures), link
-    tab.call("() => document.body.replaceChildren()")
     start = time.monotonic()
-    tab.send("Page.navigate", url=link)
-    tab.wait_for("Enter the forest")
+    tab.visit(link.removeprefix(tab.site))
     print(f"The longest link has {len(link)} characters, and loads in {time.monotonic() - start:.1f} s.")
     tab.click("Enter the forest")
-    tab.wait_for("It has stopped.")
-    tab.click("I saw nothing")
+    tab.give_up_figure()
     assert tab.verdict_counts() == [0, 0, figures[0]["score"]["inside"]]
-    tab.send("Page.navigate", url=tab.site)
-    tab.wait_for("Enter the forest")
+    tab.visit("/")
 
 
 def try_largest_journal(tab, figures):
     loading = load(tab, {number: outing(figures, day=number) for number in range(1, 21)})
-    assert texts(tab, ".usual") == ["Your usual need is 8% or less."]
+    assert tab.texts(".usual") == ["Your usual need is 8% or less."]
     start = time.monotonic()
     tab.click("Journal")
     print(f"The largest journal loads in {loading:.1f} s, and opens in {time.monotonic() - start:.1f} s.")
-    assert texts(tab, ".outings td:nth-child(3)") == ["18 of 20"] * 20
-    assert "20 of 200" in texts(tab, ".unseen-parts dd")
+    assert tab.texts(".outings td:nth-child(3)") == ["18 of 20"] * 20
+    assert "20 of 200" in tab.texts(".unseen-parts dd")
     tab.click("Results")
-    assert len(texts(tab, ".notes li")) == 20 and texts(tab, ".threshold strong") == ["8%"]
+    assert len(tab.texts(".notes li")) == 20 and tab.texts(".threshold strong") == ["8%"]
 
     # There's still room for the outing that pushes the oldest out.
     for label in ["Back to the journal", "Back", "Enter the forest"]:
         tab.click(label)
-    tab.wait_for("It has stopped.")
-    tab.click("I saw nothing")
+    tab.give_up_figure()
     keys = tab.call("() => Object.keys(localStorage)")
     assert sorted(keys) == sorted(f"journal/{key}" for key in ["bookmark", *range(2, 22)]), keys
-    assert texts(tab, ".unkept") == []
+    assert tab.texts(".unkept") == []
 
 
 def try_full_storage(tab, figures):
@@ -87,18 +75,18 @@ def try_full_storage(tab, figures):
         carry_on_after(tab, figures[:-1])
         tab.call(refusal)
         tab.click("I saw nothing")
-        assert texts(tab, "[role=alert]") == [f"This browser won't save, so {unkept} isn't being kept."]
-        time.sleep(0.6)
+        assert tab.texts("[role=alert]") == [f"This browser won't save, so {unkept} isn't being kept."]
+        tab.wait_out_verdict_pause()
         tab.call("() => delete localStorage.filler")
         tab.click("See your results")
         tab.wait_for("Go in again")
         is_refused = refusal == REFUSE_BEST
-        assert len(texts(tab, "[role=alert]")) == is_refused and saved_count(tab) == 20
+        assert len(tab.texts("[role=alert]")) == is_refused and saved_count(tab) == 20
         assert tab.call("() => localStorage.best") == (None if is_refused else '{"least_share":12}')
 
 
-def saved_count(tab):
-    return tab.call("() => JSON.parse(localStorage['journal/1']).figures.length")
+def click_at(tab, label, moment):
+    tab.call(f"time => ({CLICK_AT})({tab.button(label)}, time)", moment)
 
 
 def try_race(first, second, figures, lead_ms):
@@ -106,11 +94,11 @@ def try_race(first, second, figures, lead_ms):
     first.send("Page.bringToFront")
     carry_on_after(first, figures[:1])
     second.send("Page.bringToFront")
-    second.send("Page.navigate", url=second.site)
+    second.visit("/")
     second.wait_for("Carry on")
     moment = time.time() * 1000 + 200
-    first.call(CLICK_AT, "I saw nothing", moment - lead_ms)
-    second.call(CLICK_AT, "Carry on", moment)
+    click_at(first, "I saw nothing", moment - lead_ms)
+    click_at(second, "Carry on", moment)
     for tab in [first, second]:
         tab.call("() => window.pressed")
 
@@ -129,13 +117,12 @@ def try_race(first, second, figures, lead_ms):
     count = saved_count(first)
     assert count in (1, 2) and count == saved_count(second)
     first.wait_for("It has stopped." if count == 1 else "You have 2 left.")
-    second.send("Page.navigate", url="about:blank")
+    second.leave_site()
     return count
 
 
 with open_tab() as tab:
-    tab.send("Page.navigate", url=tab.site)
-    tab.wait_for("Enter the forest")
+    tab.visit("/")
     figures = figures_of(tab, LONGEST_PLAN)
     try_longest_link(tab, figures)
     try_largest_journal(tab, figures)

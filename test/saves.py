@@ -5,16 +5,10 @@ import json
 import time
 
 from chromium import COLUMNS, ROWS
+from pixels import missed_cells
 
-# At the verdict on a blank painting, the figure's cells are blue.
-READ_FIGURE = """(columns, rows) => {
-  const canvas = document.querySelector('#marks'), size = canvas.width / columns
-  const { data } = canvas.getContext('2d').getImageData(0, 0, canvas.width, canvas.height)
-  return Array.from({ length: columns * rows }, (_, cell) => {
-    const x = (cell % columns + 0.5) * size, y = (Math.floor(cell / columns) + 0.5) * size
-    return data[4 * (y * canvas.width + x) + 2] > 200
-  })
-}"""
+# This has the most figures that an outing can.
+LONGEST_PLAN = "+-+-" + "+" * 16
 
 
 def outing(figures, day=14):
@@ -41,6 +35,11 @@ def carry_on_after(tab, figures):
     tab.wait_for("It has stopped.")
 
 
+def saved_count(tab):
+    """How many figures the outing of `carry_on_after` has in the storage."""
+    return tab.call("() => JSON.parse(localStorage['journal/1']).figures.length")
+
+
 def figures_of(tab, plan):
     """Learns each figure's shape by giving it up, and then saves it as exactly painted, or blank."""
     figures = []
@@ -48,9 +47,9 @@ def figures_of(tab, plan):
         carry_on_after(tab, figures)
         tab.click("I saw nothing")
         area = tab.verdict_counts()[2]
-        cells = tab.call(READ_FIGURE, COLUMNS, ROWS) if mark == "+" else []
-        bits = sum(1 << cell for cell, is_inside in enumerate(cells) if is_inside)
+        cells = missed_cells(tab) if mark == "+" else set()
+        bits = sum(1 << (row * COLUMNS + column) for column, row in cells)
         paint = base64.b64encode(bits.to_bytes(COLUMNS * ROWS // 8, "little")).decode()
-        score = {"inside": sum(cells), "outside": 0, "missed": area - sum(cells)}
+        score = {"inside": len(cells), "outside": 0, "missed": area - len(cells)}
         figures.append({"paint": paint, "score": score})
     return figures

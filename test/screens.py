@@ -2,7 +2,6 @@
 """Tries each screen with each default font, in windows of many shapes, and under the mouse."""
 
 import itertools
-import time
 
 from chromium import open_tab
 from measures import LARGE_FONTS, USUAL_FONT, add_measures, set_font
@@ -61,7 +60,7 @@ def visit_each_screen(tab, figures):
     yield "painting"
     tab.click("I saw nothing")
     yield "a verdict"
-    time.sleep(0.6)
+    tab.wait_out_verdict_pause()
     tab.click("Finish here")
     tab.wait_for("Go in again")
     yield "the results"

@@ -10,6 +10,7 @@ import math
 import time
 
 from chromium import COLUMNS, ROWS, Mouse, open_tab, stroke
+from pixels import call_with_picture_tools, screenshot
 
 # The game is played in the first of these. The others are a phone, upright and on its side.
 WINDOWS = [(1280, 800), (390, 800), (844, 390)]
@@ -37,16 +38,9 @@ READ_CELLS = """async (screenshot, frame, layers, columns, rows) => {
   const box = document.querySelector(frame).getBoundingClientRect()
   const [left, top, right, bottom] = [box.left, box.top, box.right, box.bottom].map(Math.round)
   const [width, height] = [right - left, bottom - top]
-  const pixelsOf = draw => {
-    const pen = new OffscreenCanvas(width, height).getContext("2d")
-    draw(pen)
-    return pen.getImageData(0, 0, width, height).data
-  }
-
-  const bytes = Uint8Array.from(atob(screenshot), it => it.charCodeAt(0))
-  const picture = await createImageBitmap(new Blob([bytes]))
-  const shown = pixelsOf(pen => pen.drawImage(picture, -left, -top))
-  const drawn = pixelsOf(pen => {
+  const picture = await decode(screenshot)
+  const shown = pixelsOf(width, height, pen => pen.drawImage(picture, -left, -top))
+  const drawn = pixelsOf(width, height, pen => {
     pen.fillStyle = "#2c5232"  // A field note has this in place of flecks.
     pen.fillRect(0, 0, width, height)
     for (const layer of layers) pen.drawImage(document.querySelector(layer), 0, 0, width, height)
@@ -76,8 +70,7 @@ def read_cells(tab, picture):
     tab.settle()
     box = tab.box(f"document.querySelector({picture[0]!r})")
     assert box["width"] > 150 and abs(box["width"] * ROWS / COLUMNS - box["height"]) < 1, box
-    screenshot = tab.send("Page.captureScreenshot", optimizeForSpeed=True)["data"]
-    cells = json.loads(tab.call(READ_CELLS, screenshot, *picture, COLUMNS, ROWS))
+    cells = json.loads(call_with_picture_tools(tab, READ_CELLS, screenshot(tab), *picture, COLUMNS, ROWS))
     return {(i % COLUMNS, i // COLUMNS): cell for i, cell in enumerate(cells)}
 
 
