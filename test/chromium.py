@@ -151,6 +151,9 @@ class Tab:
         self.send("Page.navigate", url=self.site + address)
         self.wait_for("Enter the forest")
 
+    def come_to_front(self):
+        self.send("Page.bringToFront")
+
     def leave_site(self):
         self.send("Page.navigate", url="about:blank")
 
@@ -178,7 +181,7 @@ class Tab:
         other = self.send("Target.createTarget", url="about:blank")
         self.wait_until("() => !document.hasFocus()")
         self.send("Target.closeTarget", **other)
-        self.send("Page.bringToFront")
+        self.come_to_front()
         self.wait_until("() => document.hasFocus()")
 
     def move_focus(self):
