@@ -202,14 +202,14 @@ class Mouse:
     def __init__(self, tab):
         self.tab, self.place, self.is_down = tab, None, False
 
-    def report(self, event, button="left"):
+    def report(self, event, button="left", click_count=1):
         self.tab.send(
             "Input.dispatchMouseEvent",
             type=event,
             pointerType=self.kind,
             button=button,
             buttons=int(self.is_down),
-            clickCount=1,
+            clickCount=click_count,
             **self.place,
         )
 
@@ -228,12 +228,14 @@ class Mouse:
         )
         self.is_down = False
 
-    def tap(self, label):
+    def tap(self, label, click_count=1):
+        """With a `click_count` of 2, it's just the second click of a double click."""
         box = self.tab.box(self.tab.button(label))
         self.place = {"x": box["x"] + box["width"] / 2, "y": box["y"] + box["height"] / 2}
         self.is_down = True
-        self.report("mousePressed")
-        self.lift()
+        self.report("mousePressed", click_count=click_count)
+        self.is_down = False
+        self.report("mouseReleased", click_count=click_count)
 
     def lift(self):
         self.is_down = False

@@ -123,6 +123,18 @@ def a_pen_on_a_button_takes_back_the_palm_too(tab, label):
     palm.lift()
 
 
+def a_double_click_leaves_the_results_open(tab):
+    """It starts at a verdict. The first click is elsewhere, so only the game can drop the second."""
+    tab.wait_out_verdict_pause()
+    tab.click("Finish here")
+    Mouse(tab).tap("Go in again", click_count=2)
+    tab.settle()
+    assert tab.texts(".notes h3") == ["Stag, got away"], "the second click closed the results"
+
+    Mouse(tab).tap("Go in again")
+    tab.wait_for("Watch…")
+
+
 with open_tab() as tab:
     tab.enter_forest()
     tab.wait_for("It has stopped.")
@@ -138,3 +150,4 @@ with open_tab() as tab:
             only_the_mouse_is_let_go(tab, "Brush", kind, interrupt)
     for label in ["Eraser", "Reveal"]:
         a_pen_on_a_button_takes_back_the_palm_too(tab, label)
+    a_double_click_leaves_the_results_open(tab)
