@@ -40,7 +40,8 @@ test "a damaged best is passed over in silence, and the next result replaces it"
   tab = enter_at("/")
   play_figures(tab, "+")
   go_on(tab)
-  tab.store(:local, "best", each("moss", `{"least_share":101}`))
+  damaged = each("moss", `{"least_share":101}`)
+  tab.store(:local, "best", damaged)
   tab.reload()
   expect tab.count(css(".best, .notice")) == 0 and tab.count(role(:alert)) == 0
 
@@ -48,6 +49,7 @@ test "a damaged best is passed over in silence, and the next result replaces it"
   play_figure(tab, 1, true)
   tab.reload()
   expect tab.texts(css(".best")) == ["Your best so far is 100% shared motion."]
+  expect tab.stored(:local, "best.unread") == damaged
 }
 
 test "a linked forest sets no best, and the fresh figures after it do" {
