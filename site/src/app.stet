@@ -32,6 +32,7 @@ claim before best.note(_) { game.origin.is_fresh }
 claim before best.save_if_refused() { game.origin.is_fresh }
 claim before journal.begin(seed) { game.origin.is_fresh and game.origin.trail == :seeded(seed) }
 claim before journal.save(_, _) { game.origin.is_fresh }
+claim never uses journal.save except [game.save]
 claim never uses Storage.set except [best.note, best.save_if_refused, journal.save, journal.clear]
 
 // A tab scores nothing unless it has just found that no other has taken its outing.

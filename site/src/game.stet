@@ -25,8 +25,8 @@ pub var is_back_at_figure = false
 // Why this tab was sent back to the first screen.
 pub var loss: Loss? = none
 
-// What "Carry on" leads to. A link's page never offers it.
-pub live unfinished = if @origin.is_fresh { journal.unfinished } else { none }
+// The journal's unfinished outing, except on a link's page, which never offers "Carry on".
+pub live to_carry_on = if @origin.is_fresh { journal.unfinished } else { none }
 
 // What the link on a verdict sets.
 pub live trail_so_far = @origin.trail_so_far(@entries.map(entry => entry.walk))
@@ -112,11 +112,15 @@ fn save_before_leaving_results() {
 }
 
 fn save() {
+  // No step tries to save the outing and leaves a refused best untried.
+  claim before journal.save(_, _) { best.save_if_refused called }
+
   if not @origin.is_fresh { return }
+  best.save_if_refused()
   journal.save(@entries, match @phase {
-    :watching | :painting => @entries.size + 1
-    :revealed if not @outing.is_over() => @entries.size
-    else => none
+    :watching | :painting => :next_figure
+    :revealed if not @outing.is_over() => :verdict
+    else => :end
   })
 }
 

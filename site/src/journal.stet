@@ -4,7 +4,6 @@ import json
 import locale
 import page
 import time { Date }
-import ./best
 import ./bookmark { Bookmark, Number, Unfinished }
 import ./kept { Kept, SavedOuting }
 import ./notes { Entry }
@@ -25,28 +24,45 @@ pub var outings = read_outings([])
 pub var unfinished = read_unfinished(@outings)
 pub live pool = Pool.of(@outings.map(it => it.kept.outing))
 
+// Where this tab stands with its own outing.
+type Standing =
+  | idle  // It has none, or one that has ended and is saved.
+  | playing(Hold, was_refused: Bool)
+  | owed(Hold)  // It has ended, and the browser refused to save that.
+  | given_up    // It was owed, and has lost its place in the journal.
+
+var standing = Standing.idle
+
 // Whether the browser refused this tab's latest save.
-pub var has_failed = false
+pub live has_failed = @standing is :playing(_, true) | :owed(_) | :given_up
 
-// The outing that this tab is playing, unless it's a linked one or has ended.
-var held: Hold? = none
-
-// The outing that has just ended in this tab, if the browser has refused to save its end.
-var owed: Hold? = none
-
-// `traces` is how this tab left the storage. Only the tab that has the outing writes there, so any
-// change means that this one has lost it.
+// `traces` is how this tab left the storage.
 data Hold { bookmark: Bookmark, traces: Traces }
 data Traces { bookmark: Text?, outing: Text?, newest: Number? }
 
-fn Hold.of(bookmark: Bookmark) -> Hold {
-  traces = Traces {
+fn traces_of(number: Number) -> Traces {
+  Traces {
     bookmark: Storage.get(:local, bookmark_key),
-    outing: Storage.get(:local, key_of(bookmark.number)),
+    outing: Storage.get(:local, key_of(number)),
     newest: saved_numbers().first(),
   }
+}
 
-  Hold { bookmark, traces }
+fn Hold.of(bookmark: Bookmark) -> Hold { Hold { bookmark, traces: traces_of(bookmark.number) } }
+
+// Only the tab that has the unfinished outing writes, so any change means that another has taken
+// it.
+fn Hold.is_undisturbed(self) -> Bool { traces_of(@bookmark.number) == @traces }
+
+// Whether an ended outing can still be saved under its number.
+fn Hold.has_its_place(self) -> Bool {
+  // With nothing under that number, another tab's new outing would be given it too. Until its first
+  // reveal, that outing shows only in the bookmark, so nothing at all may have changed.
+  if @traces.outing is none { return @is_undisturbed() }
+
+  // What's saved holds the number, and other tabs' outings come after it. So they may write as they
+  // like, so long as they haven't removed this one.
+  traces_of(@bookmark.number).outing == @traces.outing
 }
 
 pub fn read_again() {
@@ -98,16 +114,18 @@ pub fn begin(seed: Int) {
   now = Clock.now()
   day = locale.local_date(now) else time.date(now)
   number = (saved_numbers().first() else 0) + 1
-  @held = Hold.of(Bookmark { number, day, seed, figures_met: 1, holder: page.uuid() })
+  start_playing(Bookmark { number, day, seed, figures_met: 1, holder: page.uuid() })
 }
 
 // Gives this tab the unfinished outing, as it's saved at this moment.
 pub fn take_over() -> Unfinished? {
   read_again()
   left = try @unfinished
-  @held = Hold.of(Bookmark { ..left.bookmark, holder: page.uuid() })
+  start_playing(Bookmark { ..left.bookmark, holder: page.uuid() })
   left
 }
+
+fn start_playing(bookmark: Bookmark) { @standing = :playing(Hold.of(bookmark), was_refused: false) }
 
 pub table Loss | reason: Str {
   carried_on   | "Your outing has been carried on in another tab, so it has stopped in this one."
@@ -118,46 +136,53 @@ pub table Loss | reason: Str {
 // Lets go of this tab's outing if another tab has taken it, and says how. It reads the storage
 // itself, since a tab that was frozen has heard nothing.
 pub fn let_go_if_lost() -> Loss? {
-  hold = copy try @held
-  if Hold.of(hold.bookmark) == hold { return none }
-  @held = none
+  :playing(hold, _) = copy @standing else return none
+  if hold.is_undisturbed() { return none }
+  @standing = :idle
   read_again()
   other = read_bookmark() else return :ended
   if other.seed == hold.bookmark.seed { :carried_on } else { :replaced }
 }
 
-// Saves this tab's outing. `figures_met` is none if it has ended.
-pub fn save(entries: [Entry], figures_met: Size?) {
-  // No step tries to save the outing and leaves a refused best untried.
-  claim best.save_if_refused called
+// How far an outing has got, after the figures that it has revealed.
+pub type Place = next_figure | verdict | end
 
-  best.save_if_refused()
-  if @held is none { save_owed(entries) }
-  bookmark = copy @held?.bookmark else return
-  moved = figures_met.map(count => Bookmark { ..bookmark, figures_met: count })
+// Saves this tab's outing, if it's being played or is still owed.
+pub fn save(entries: [Entry], place: Place) {
+  match copy @standing {
+    :playing(hold, _) => save_step(hold.bookmark, entries, place)
+    :owed(hold) if hold.has_its_place() => {
+      // The bookmark is left alone, since it may be another tab's by now.
+      if write_outing(hold.bookmark, entries) { @standing = :idle }
+    }
+    :owed(_) => {
+      @standing = :given_up
+      return
+    }
+    :idle | :given_up => return
+  }
+
+  read_again()
+  drop_oldest()
+}
+
+fn save_step(bookmark: Bookmark, entries: [Entry], place: Place) {
+  moved: Bookmark? = match place {
+    :next_figure => Bookmark { ..bookmark, figures_met: entries.size + 1 }
+    :verdict => Bookmark { ..bookmark, figures_met: entries.size }
+    :end => none
+  }
+
   is_saved = (entries.is_empty() or write_outing(bookmark, entries))
     and write(bookmark_key, moved.map(it => json.encode(it)))
 
   // An older bookmark would give back a lantern or a look. Removing it takes no room.
   if not is_saved { _ = write(bookmark_key, none) }
-  @has_failed = not is_saved
-  @held = moved.map(it => Hold.of(it))
-  @owed = if moved is none and not is_saved { Hold.of(bookmark) } else { none }
-  read_again()
-  drop_oldest()
-}
-
-// Tries an ended outing again, unless another tab has cleared it or may have taken its number. The
-// bookmark is left alone, since it may be another tab's by now.
-fn save_owed(entries: [Entry]) {
-  hold = @owed.take() else return
-  (left, now) = (hold.traces, Hold.of(hold.bookmark).traces)
-  has_its_place = if left.outing is none { now == left } else { now.outing == left.outing }
-  if not has_its_place { return }
-  @has_failed = not write_outing(hold.bookmark, entries)
-  if @has_failed { @owed = hold }
-  read_again()
-  drop_oldest()
+  @standing = match moved {
+    some(it) => :playing(Hold.of(it), was_refused: not is_saved)
+    none if is_saved => :idle
+    none => :owed(Hold.of(bookmark))
+  }
 }
 
 fn write_outing(bookmark: Bookmark, entries: [Entry]) -> Bool {
@@ -167,7 +192,7 @@ fn write_outing(bookmark: Bookmark, entries: [Entry]) -> Bool {
 // Removes every outing, even a damaged one. The bookmark goes first, since it would outlive its
 // outing as one that had revealed nothing.
 pub fn clear() {
-  @owed = none
+  if @standing is :owed(_) { @standing = :given_up }
   _ = write(bookmark_key, none)
   for number in saved_numbers() { _ = write(key_of(number), none) }
   read_again()

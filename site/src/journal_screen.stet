@@ -132,7 +132,7 @@ view Outings(on.choose: Int) {
               >
                 "Results"
               </button>
-            } else if game.unfinished is not none {
+            } else if game.to_carry_on is not none {
               <button class="primary" on.click={carry_on()}>"Carry on"</button>
             }
           }

@@ -65,7 +65,7 @@ pub view Welcome() {
       }
       <h2 class="headline">"Something is standing in this moss."</h2>
       // Someone who has an outing to carry on knows how to play, and needs the room.
-      if game.unfinished is some(left) {
+      if game.to_carry_on is some(left) {
         <p id="left-at">
           "You left an outing on figure {left.bookmark.figures_met}, at {share_at(left.level())}% shared motion."
         </p>
@@ -87,7 +87,7 @@ pub view Welcome() {
         // The warning goes wherever the main button does, so nobody comes to that unwarned.
         <div class="way-in">
           <small>"Deeper levels fill the picture with a fine flicker."</small>
-          if game.unfinished is none {
+          if game.to_carry_on is none {
             <button class="primary" on.click={game.begin()}>"Enter the forest"</button>
           } else {
             <button class="primary" aria-describedby="left-at" on.click={game.carry_on()}>
@@ -95,7 +95,7 @@ pub view Welcome() {
             </button>
           }
         </div>
-        if game.unfinished is not none {
+        if game.to_carry_on is not none {
           <small class="ends">"“Enter the forest” ends that outing, and begins a new one."</small>
           <button on.click={game.begin()}>"Enter the forest"</button>
         }
