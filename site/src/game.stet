@@ -9,6 +9,7 @@ import ./link
 import ./notes { Entry, judge }
 import ./origin { Origin }
 import ./outing { Attempt, Outing, share_at }
+import ./pause
 import ./seeds { Seeds }
 import ./trail
 
@@ -142,38 +143,32 @@ task watch {
   @phase = :painting
 }
 
-// This runs on for a moment, so that a double click can't press anything on the verdict.
-pub action reveal_figure() {
-  skip if running
-
+pub fn reveal_figure() {
   if @phase != :painting or leave_if_lost() { return }
   easel.close()
   @entries.push(judge(edit @outing, forest.walk, easel.painting))
   if @origin.is_fresh and @outing.least_share() is some(share) { best.note(share) }
   move_to(:revealed)
-  await sleep(500ms)
+  pause.start()
 }
 
 // The walk can be seen again only once it has been scored.
 pub action replay() {
   restart if running
 
-  if not is_verdict_ready() { return }
+  if @phase != :revealed { return }
   entry = @entries.last() else return
   forest.place(entry.walk)
   await forest.play(share_at(entry.level))
 }
 
 pub fn go_on() {
-  if not is_verdict_ready() or leave_if_lost() { return }
+  if @phase != :revealed or leave_if_lost() { return }
   if @outing.is_over() { finish() } else { next_figure() }
 }
 
 pub fn finish() {
-  if not is_verdict_ready() or leave_if_lost() { return }
+  if @phase != :revealed or leave_if_lost() { return }
   replay.stop()
   move_to(:results)
 }
-
-// Whether a verdict's buttons may act.
-pub fn is_verdict_ready() -> Bool { @phase == :revealed and not reveal_figure.running }

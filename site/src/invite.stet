@@ -28,7 +28,9 @@ pub fn drop_from_address() {
 
 type Stage = offered | copied | refused
 
-pub view Invite(trail: Trail, is_quiet: Bool = false, is_ready: Bool = true, on.press) {
+// `defers_to` is the id of a button that matters more. This one is then drawn quietly, and hands
+// the focus back to that.
+pub view Invite(trail: Trail, defers_to: HtmlName? = none) {
   // Whatever scores a figure, moves an outing on or ends it can save, so copying does none of that.
   claim never uses Storage.set
 
@@ -36,13 +38,12 @@ pub view Invite(trail: Trail, is_quiet: Bool = false, is_ready: Bool = true, on.
   var link = "{window.location.origin}{window.location.pathname}?forest={code_of(trail)}"
 
   fn copy_link() {
-    if not is_ready { return }
-    on.press()
+    if defers_to is some(id) { Window.focus(id) }
     @stage = if await Copier.copy_text(@link) is :copied { :copied } else { :refused }
     if @stage == :refused { Window.scroll_into_view("link-by-hand") }
   }
 
-  <button class.ghost={is_quiet} aria-live="polite" on.click={await copy_link()}>
+  <button class.ghost={defers_to is not none} aria-live="polite" on.click={await copy_link()}>
     if @stage == :copied {
       <Icon name={icons.check}/>"Link copied"
     } else {

@@ -24,12 +24,10 @@ pub var outings = read_outings([])
 pub var unfinished = read_unfinished(@outings)
 pub live pool = Pool.of(@outings.map(it => it.kept.outing))
 
-// Where this tab stands with its own outing.
-type Standing =
-  | idle  // It has none, or one that has ended and is saved.
-  | playing(Hold, was_refused: Bool)
-  | owed(Hold)  // It has ended, and the browser refused to save that.
-  | given_up    // It was owed, and has lost its place in the journal.
+// Where this tab stands with its own outing. It's `idle` with none, or once one has ended and is
+// saved. An ended one that the browser has refused is `owed`, until it's saved, or is `given_up`
+// because it has lost its place in the journal.
+type Standing = idle | playing(Hold, was_refused: Bool) | owed(Hold) | given_up
 
 var standing = Standing.idle
 
@@ -50,8 +48,7 @@ fn traces_of(number: Number) -> Traces {
 
 fn Hold.of(bookmark: Bookmark) -> Hold { Hold { bookmark, traces: traces_of(bookmark.number) } }
 
-// Only the tab that has the unfinished outing writes, so any change means that another has taken
-// it.
+// Only the tab that has the unfinished outing writes, so a change means that another has taken it.
 fn Hold.is_undisturbed(self) -> Bool { traces_of(@bookmark.number) == @traces }
 
 // Whether an ended outing can still be saved under its number.

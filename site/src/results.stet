@@ -28,7 +28,8 @@ pub view Results() {
             "“Go in again” ends your unfinished outing, and begins a new one."
           </small>
         }
-        // The second half of a double click that opened the results mustn't close them.
+        // The second half of a double click that opened the results mustn't close them. They need
+        // no pause, as a verdict does: this never takes the focus, so no key can press it unseen.
         <button class="primary" on.click={if event.click_count < 2 { game.begin() }}>
           "Go in again"
         </button>

@@ -1,9 +1,11 @@
 // The panel that says how a painting did.
+import browser
 import icons { Icon }
 import ./game
 import ./invite { Invite }
 import ./notes { Entry }
 import ./outing { Outing, level_count, share_at }
+import ./pause
 import ./score { Score, Sighting, passing_percent }
 
 pub view Verdict(entry: Entry) {
@@ -23,8 +25,7 @@ pub view Verdict(entry: Entry) {
     <small class="buried">"Too much was painted round the {listed(@buried)}."</small>
   }
 
-  // A click that comes too soon to act doesn't take the focus either.
-  <div class="actions" on.mousedown={if not game.is_verdict_ready() { event.prevent_default() }}>
+  <div class="actions" on.mount={pause.drop_presses_in(element)}>
     <div class="side-by-side">
       <button on.click={game.replay()}><Icon name={icons.rotate_ccw}/>"Watch it again"</button>
       if not game.outing.is_over() { <button on.click={game.finish()}>"Finish here"</button> }
@@ -40,12 +41,7 @@ pub view Verdict(entry: Entry) {
       if game.outing.is_over() { "See your results" } else { "Next figure" }
     </button>
     // It comes last, so that neither it nor a link to copy by hand pushes that button out of view.
-    <Invite
-      trail={game.trail_so_far}
-      is_quiet={true}
-      is_ready={game.is_verdict_ready()}
-      on.press={Window.focus("go-on")}
-    />
+    <Invite trail={game.trail_so_far} defers_to="go-on"/>
   </div>
 }
 
