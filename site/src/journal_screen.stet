@@ -4,12 +4,15 @@ import icons { Icon }
 import locale
 import extra/data_table
 import widgets/dialog
+import ./best_line { BestLine }
 import ./chart { History }
 import ./game
+import ./invite { Invite }
 import ./journal { Listed, listed_count }
+import ./kept { Kept }
 import ./pool { pooled, pooled_count }
-import ./results { BestLine, PastResults, UnseenParts }
-import ./usual { Rates, UsualNeed }
+import ./report { Report, UnseenParts }
+import ./usual { Rates, UsualLine, UsualNeed }
 
 // It lies over the first screen or the results, which are still there when it's closed.
 pub var is_open = false
@@ -84,6 +87,16 @@ pub view Journal() {
       <Outings on.choose={@chosen = journal.outings.first_where(it => it.number == value)}/>
     </main>
   }
+}
+
+view PastResults(kept: Kept) {
+  live entries = kept.entries()
+
+  <Report outing={kept.outing} entries={@entries}>
+    <BestLine/>
+    <UsualLine/>
+    <div class="actions"><Invite trail={:seeded(kept.saved.seed)}/></div>
+  </Report>
 }
 
 data Row { number: Int, day: Text, share: Text, found: Text, is_unfinished: Bool }

@@ -1,6 +1,6 @@
 // The first screen, where creatures parade past to show how the forest works.
 import icons { Icon }
-import ./best
+import ./best_line { BestLine }
 import ./clearing { Clearing }
 import ./forest
 import ./game
@@ -80,9 +80,7 @@ pub view Welcome() {
         </ol>
       }
       <div class="actions">
-        if best.least_share is some(share) {
-          <small class="best">"Your best so far is {share}% shared motion."</small>
-        }
+        <BestLine unit=" shared motion"/>
         <UsualLine/>
         // The warning goes wherever the main button does, so nobody comes to that unwarned.
         <div class="way-in">
