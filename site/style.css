@@ -176,7 +176,7 @@ button.primary:not(:disabled):hover { background: #cdee7c }
 .match.found strong { color: var(--inside) }
 .gauge { position: relative; grid-column: 1 / -1; height: 0.45rem; border-radius: 1rem; background: var(--line) }
 .gauge span { display: block; height: 100%; border-radius: inherit; background: var(--faint) }
-.found .gauge span { background: var(--inside) }
+.match.found .gauge span { background: var(--inside) }
 .gauge i { position: absolute; top: -0.25rem; bottom: -0.25rem; width: 2px; background: var(--ink) }
 
 .cells { display: grid; grid-template-columns: 1fr; gap: 0.3rem; margin: 0 }
@@ -240,7 +240,7 @@ button.primary:not(:disabled):hover { background: #cdee7c }
 .chart line { stroke: var(--line) }
 .chart polyline { fill: none; stroke: var(--faint); stroke-width: 1.5 }
 .chart circle { fill: var(--night); stroke: var(--missed); stroke-width: 2 }
-.chart circle.found { fill: var(--inside); stroke: var(--inside) }
+.chart circle.filled { fill: var(--inside); stroke: var(--inside) }
 .results .box > small:last-child { margin-top: auto }
 
 .results .notes { grid-column: 1 / -1; margin-top: 0.75rem }
@@ -259,7 +259,7 @@ button.primary:not(:disabled):hover { background: #cdee7c }
 .journal > header h2 { font-size: 2.1rem }
 .threshold strong span { font-size: 2rem }
 .rates .tallies .gauge span { background: var(--faint) }
-.rates .tallies .found .gauge span { background: var(--inside) }
+.rates .tallies .held .gauge span { background: var(--inside) }
 .journal .tallies dd { grid-template-columns: 1fr 88px }
 
 .outings { grid-column: 1 / -1; min-width: 0 }

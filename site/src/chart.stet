@@ -12,8 +12,7 @@ fn x_of(number: Int, count: Int) -> Int {
   left + (2 * number + 1) * (width - left) / (2 * max(count, 8))
 }
 
-// A dot is hollow unless `is_found`.
-data Dot { row: Int, is_found: Bool }
+data Dot { row: Int, is_filled: Bool }
 
 fn line_through(dots: [Dot]) -> Text {
   List.filled_by(dots.size, i => "{x_of(i, dots.size)},{y_of(dots[i].row)}").join(" ")
@@ -29,7 +28,7 @@ view Plot(labels: [Text], dots: [Dot], description: Str) {
     }
     <polyline points={line_through(dots)}/>
     for i, dot in dots key i {
-      <circle class.found={dot.is_found} cx={x_of(i, dots.size)} cy={y_of(dot.row)} r="5"/>
+      <circle class.filled={dot.is_filled} cx={x_of(i, dots.size)} cy={y_of(dot.row)} r="5"/>
     }
   </svg>
 }
@@ -39,7 +38,7 @@ pub view Chart(attempts: [Attempt]) {
     <h2>"Your way in"</h2>
     <Plot
       labels={level_labels}
-      dots={attempts.map(it => Dot { row: it.level, is_found: it.is_found })}
+      dots={attempts.map(it => Dot { row: it.level, is_filled: it.is_found })}
       description="The shared motion of each figure, in the order of the field notes"
     />
     <small>
@@ -54,7 +53,7 @@ pub view History(outings: [Outing]) {
     <h2>"Results over time"</h2>
     <Plot
       labels={["None"] + level_labels}
-      dots={outings.map(it => Dot { row: it.levels_cleared, is_found: it.levels_cleared > 0 })}
+      dots={outings.map(it => Dot { row: it.levels_cleared, is_filled: it.levels_cleared > 0 })}
       description="The result of each outing in the list, from the oldest to the newest"
     />
     <small>

@@ -188,7 +188,7 @@ test "the chart has each listed outing at its result, from the oldest to the new
     (dot, next) =
       (css(".chart circle:nth-of-type({i + 1})"), css(".chart circle:nth-of-type({i + 2})"))
     expect tab.attribute(dot, "cy") == tab.attribute(css(".chart text", text: label), "y")
-    expect (tab.attribute(dot, "class") == "found") == (label != "None")
+    expect (tab.attribute(dot, "class") == "filled") == (label != "None")
     expect tab.bounding_box(dot).x < tab.bounding_box(next).x
   }
 }

@@ -37,7 +37,7 @@ test "the results give the least shared motion, the unseen parts and each figure
   for i, share in [100, 100, 70, 70, 70, 70, 50, 50, 50] {
     dot = css(".chart circle:nth-of-type({i + 1})")
     expect tab.attribute(dot, "cy") == tab.attribute(css(".chart text", text: "{share}%"), "y")
-    expect (tab.attribute(dot, "class") == "found") == (i is not 3 | 6 | 8)
+    expect (tab.attribute(dot, "class") == "filled") == (i is not 3 | 6 | 8)
   }
 
   // The fourth picture shows the fourth figure, unpainted.

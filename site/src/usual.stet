@@ -63,7 +63,7 @@ pub view Rates(pool: Pool) {
     <h2>"Found at each level"</h2>
     <dl class="tallies">
       for level, rate in pool.rates key level {
-        <div class.found={rate.is_held()}>
+        <div class.held={rate.is_held()}>
           <dt>"{share_at(level)}%"</dt>
           <dd>
             <span class="gauge">
