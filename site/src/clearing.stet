@@ -1,5 +1,6 @@
 // The window on the forest, which has the carpet below and any marks above.
 import browser
+import ./canvas { keep_drawn }
 import ./forest
 import ./grid { columns, rows }
 import ./marks { Marks, Overlay }
@@ -24,15 +25,10 @@ view Moss() {
     restart on forest.carpet
 
     await next_draw()
-    canvas = document.element("canvas#moss")
-    pen = canvas.get_context("2d") else return
-    loop {
+    await keep_drawn(document.element("canvas#moss"), pen => {
       bytes = Uint8ClampedArray(Uint32Array(moss.pixels(forest.carpet)).buffer)
       pen.put_image_data(ImageData(bytes, moss.width), -moss.border, -moss.border)
-
-      // A restart of the browser's graphics wipes the canvas.
-      _ = await canvas.next_contextrestored()
-    }
+    })
   }
 
   <canvas

@@ -1,5 +1,6 @@
 // What's drawn over the carpet, on a clear canvas of its own.
 import browser
+import ./canvas { keep_drawn }
 import ./grid { cell_at, cell_count, column_of, columns, row_of, rows }
 import ./outline { Outline }
 import ./painting { Painting }
@@ -21,16 +22,11 @@ pub view Overlay(marks: Marks, cell_pixels: Int, ...canvas) {
   task redraw {
     restart on marks, @surface
 
-    canvas = @surface else return
-    pen = canvas.get_context("2d") else return
-    loop {
+    await keep_drawn(@surface else return, pen => {
       pen.set_transform(cell_pixels, 0, 0, cell_pixels, 0, 0)
       pen.clear_rect(0, 0, columns, rows)
       draw(pen, marks)
-
-      // A restart of the browser's graphics wipes the canvas, and resets its pen.
-      _ = await canvas.next_contextrestored()
-    }
+    })
   }
 
   <canvas
