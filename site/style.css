@@ -263,14 +263,19 @@ button.primary:not(:disabled):hover { background: #cdee7c }
 .journal .tallies dd { grid-template-columns: 1fr 88px }
 
 .outings { grid-column: 1 / -1; min-width: 0 }
-.outings :is(div, table, thead, tr, th, td) { background: none }
-.outings .data-table { margin-inline: -10px; padding-inline: 10px }
 .outings footer { margin-top: auto }
-.outings table { width: 100%; min-width: 0; table-layout: auto }
-.outings :is(th, td) { padding: 0.3rem 6px 0.3rem 0; border-color: var(--line); white-space: normal }
-.outings :is(th, td):last-child { padding-right: 3px }
-.outings th { color: var(--faint) }
-.outings td:first-child span:first-child { margin-right: 0.3rem }
+
+/* It reaches past the table on both sides, to leave room for the marks on a row under the mouse. */
+.outings .scroller { position: relative; overflow: auto; margin-inline: -10px; padding-inline: 10px }
+.outings tr:hover td:first-child { box-shadow: -0.625rem 0 #242522 }
+.outings tr:hover td:last-child { box-shadow: 0.625rem 0 #242522 }
+
+.outings table { font-variant-numeric: normal }
+.outings :is(th, td) { padding: 0.3rem 6px 0.3rem 0; border-color: var(--line) }
+.outings :is(th, td):last-child { width: 92px; max-width: 92px; padding-right: 3px; text-align: end }
+.outings th { position: relative; z-index: 1; height: 2rem; border: 0; box-shadow: 0 1px #777a73; color: var(--faint); vertical-align: middle }
+.outings td { height: 2.625rem; overflow: hidden; text-overflow: ellipsis }
+.outings .day { margin-right: 0.3rem }
 .outings .badge { margin: 0; background: rgb(255 207 92 / 0.15); color: var(--inside) }
 
 dialog.confirm { border: 1px solid var(--line); background: #102015; color: var(--ink) }

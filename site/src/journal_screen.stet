@@ -1,8 +1,6 @@
 // The journal, which lists the player's outings and says what they show together.
-import fields
 import icons { Icon }
 import locale
-import extra/data_table
 import widgets/dialog
 import ./best_line { BestLine }
 import ./chart { History }
@@ -99,58 +97,32 @@ view PastResults(kept: Kept) {
   </Report>
 }
 
-data Row { number: Int, day: Text, share: Text, found: Text, is_unfinished: Bool }
-Row is fields.Fields
-
-fn row_of(listed: Listed, unfinished: Int?) -> Row {
-  outing = listed.kept.outing
-  Row {
-    number: listed.number,
-    day: locale.date(listed.kept.saved.day),
-    share: outing.least_share().map(share => "{share}%") else "Not measured",
-    found: "{outing.attempts.count(it => it.is_found)} of {outing.attempts.size}",
-    is_unfinished: listed.number == unfinished,
-  }
-}
+const list_label = "Your outings, newest first"
 
 view Outings(on.choose: Int) {
-  live rows = journal.outings.map(it => row_of(it, journal.unfinished?.bookmark.number))
-  live columns = [
-    data_table.column("day", "Began", sortable: false),
-    data_table.column("share", "Result", sortable: false),
-    data_table.column("found", "Found", sortable: false),
-    data_table.actions_column("Open", width: 92),
-  ]
-
-  live table = data_table.table(@rows, row => "{row.number}", @columns)
-
   <section class="box outings">
     <h2>"Your outings"</h2>
-    if @rows.is_empty() {
+    if journal.outings.is_empty() {
       <p class="lead">"There are none yet. An outing is noted here at its first reveal."</p>
     } else {
-      <data_table.Table table={@table} label="Your outings, newest first" cards={false}>
-        view cell(row, field) {
-          match field {
-            "day" => {
-              <span>"{row.day} "</span>
-              if row.is_unfinished { <span class="badge">"Unfinished"</span> }
+      // It takes the focus so that the keys can scroll a list that's too wide.
+      <div class="scroller" role="region" tabindex="0" aria-label={list_label}>
+        <table aria-label={list_label}>
+          <thead>
+            <tr>
+              <th scope="col">"Began"</th>
+              <th scope="col">"Result"</th>
+              <th scope="col">"Found"</th>
+              <th scope="col"><span class="sr-only">"Open"</span></th>
+            </tr>
+          </thead>
+          <tbody>
+            for listed in journal.outings {
+              <Row listed={listed} on.choose={on.choose(listed.number)}/>
             }
-            "share" | "found" => "{@table.cell_text(row, field)}"
-            else => if not row.is_unfinished {
-              <button
-                id="outing-{row.number}"
-                aria-label="Results of {row.day}: {row.share}, {row.found} found"
-                on.click={on.choose(row.number)}
-              >
-                "Results"
-              </button>
-            } else if game.to_carry_on is not none {
-              <button class="primary" on.click={carry_on()}>"Carry on"</button>
-            }
-          }
-        }
-      </data_table.Table>
+          </tbody>
+        </table>
+      </div>
     }
     <footer>
       <small>"The latest {listed_count} are kept, in this browser. Linked forests aren't."</small>
@@ -158,4 +130,34 @@ view Outings(on.choose: Int) {
     </footer>
     <dialog.ConfirmDialog/>
   </section>
+}
+
+view Row(listed: Listed, on.choose) {
+  outing = listed.kept.outing
+  day = locale.date(listed.kept.saved.day)
+  share = outing.least_share().map(it => "{it}%") else "Not measured"
+  found = "{outing.attempts.count(it => it.is_found)} of {outing.attempts.size}"
+  is_unfinished = listed.number == journal.unfinished?.bookmark.number
+
+  <tr>
+    <td>
+      <span class="day">"{day} "</span>
+      if is_unfinished { <span class="badge">"Unfinished"</span> }
+    </td>
+    <td>{share}</td>
+    <td>{found}</td>
+    <td>
+      if not is_unfinished {
+        <button
+          id="outing-{listed.number}"
+          aria-label="Results of {day}: {share}, {found} found"
+          on.click={on.choose()}
+        >
+          "Results"
+        </button>
+      } else if game.to_carry_on is not none {
+        <button class="primary" on.click={carry_on()}>"Carry on"</button>
+      }
+    </td>
+  </tr>
 }
