@@ -11,16 +11,25 @@
   --ink: #edf3dc;
   --faint: #a2b59a;
   --leaf: #b9dc62;
-  --inside: #ffcf5c;
-  --outside: #d65476;
-  --missed: #84c8ff;
 
-  /* What takes room from the clearing is in pixels, since a rem grows with the browser's font. */
+  /* These are the colors of a verdict's marks, in marks.stet. The channels are for see-through shades. */
+  --gold-channels: 255 207 92;
+  --blue-channels: 132 200 255;
+  --gold: rgb(var(--gold-channels));
+  --blue: rgb(var(--blue-channels));
+  --rose: #d65476;
+
+  /* A rem grows with the browser's font. This is its size at the usual font, for what mustn't grow. */
+  --usual-rem: 16px;
+
+  /* What takes room from the clearing is in pixels, so that a large font doesn't shrink it. */
   --gutter: clamp(12px, 2vw, 28px);
   --bar-height: 68px;
   --shared-width: calc(100vw - 3 * var(--gutter));
   --widest-clearing: min((100dvh - var(--bar-height) - var(--gutter)) * 1.5, 1200px);
-  --usual-clearing: min(var(--shared-width) - 312px, var(--widest-clearing));
+
+  /* This is the clearing at the usual font, beside a panel of its full width. */
+  --usual-clearing: min(var(--shared-width) - 19.5 * var(--usual-rem), var(--widest-clearing));
 
   /* The panel does grow with the font, but by no more than a fifth of the clearing. */
   --panel-width: min(19.5rem, var(--shared-width) - 0.8 * var(--usual-clearing));
@@ -37,7 +46,8 @@ body {
 h1, h2, h3 { margin: 0; outline: none; font-family: var(--font-heading); font-weight: 500; letter-spacing: -0.01em }
 small { color: var(--faint) }
 
-button { min-height: min(2.6rem, max(41.6px, 8dvh)) }
+/* A large font makes a button taller only where the window has the height for it. */
+button { min-height: min(2.6rem, max(2.6 * var(--usual-rem), 8dvh)) }
 button:not(.primary, .ghost) { background: #16281b; border-color: var(--line); color: var(--ink) }
 button:not(.primary, :disabled):hover { background: #1f3826 }
 button.primary { background: var(--leaf); color: var(--night); font-weight: 650 }
@@ -50,7 +60,7 @@ button.primary:not(:disabled):hover { background: #cdee7c }
   margin-inline: auto;
 
   /* A large font always gets a scroll bar, so that a longer prompt can't bring one and shift a figure. */
-  min-height: calc(100dvh + clamp(0px, 1rem - 16px, 1px));
+  min-height: calc(100dvh + clamp(0px, 1rem - var(--usual-rem), 1px));
 
   /* It's centered by the clearing's height alone, so that a taller panel never shifts a figure. */
   padding-block: max(0px, (100dvh - var(--bar-height) - var(--gutter) - var(--clearing-width) / 1.5) / 2) var(--gutter);
@@ -93,7 +103,7 @@ button.primary:not(:disabled):hover { background: #cdee7c }
 
 .lanterns { display: flex; gap: 0.08em; color: #3c5441; font-size: 1.25em }
 .lanterns svg { width: 1em; height: 1em; transition: color 0.6s }
-.lanterns .burning { color: var(--inside); fill: rgb(255 207 92 / 0.45); filter: drop-shadow(0 0 5px rgb(255 190 70 / 0.6)) }
+.lanterns .burning { color: var(--gold); fill: rgb(var(--gold-channels) / 0.45); filter: drop-shadow(0 0 5px rgb(255 190 70 / 0.6)) }
 
 @container (max-width: 56rem) { .progress > small { display: none } }
 
@@ -135,9 +145,9 @@ button.primary:not(:disabled):hover { background: #cdee7c }
 .lead { color: var(--faint); font-size: 1.02rem; line-height: 1.5 }
 .actions { display: grid; gap: 0.5rem; margin-top: auto }
 .way-in { display: grid; gap: 0.5rem }
-.way-in small { color: var(--missed) }
-.best, .usual { color: var(--inside) }
-.notice { padding: 0.5rem 0.75rem; border: 1px dashed rgb(132 200 255 / 0.55); border-radius: var(--radius); color: var(--missed) }
+.way-in small { color: var(--blue) }
+.best, .usual { color: var(--gold) }
+.notice { padding: 0.5rem 0.75rem; border: 1px dashed rgb(var(--blue-channels) / 0.55); border-radius: var(--radius); color: var(--blue) }
 .notice:focus { outline: none; scroll-margin-top: 100dvh }
 .side-by-side { display: flex; gap: 0.5rem }
 .side-by-side > * { flex: 1 1 auto }
@@ -173,10 +183,10 @@ button.primary:not(:disabled):hover { background: #cdee7c }
 
 .match { display: grid; grid-template-columns: 1fr auto; align-items: baseline; gap: 0.4rem }
 .match strong { font: 2.4rem / 1 var(--font-heading) }
-.match.found strong { color: var(--inside) }
+.match.found strong { color: var(--gold) }
 .gauge { position: relative; grid-column: 1 / -1; height: 0.45rem; border-radius: 1rem; background: var(--line) }
 .gauge span { display: block; height: 100%; border-radius: inherit; background: var(--faint) }
-.match.found .gauge span { background: var(--inside) }
+.match.found .gauge span { background: var(--gold) }
 .gauge i { position: absolute; top: -0.25rem; bottom: -0.25rem; width: 2px; background: var(--ink) }
 
 .cells { display: grid; grid-template-columns: 1fr; gap: 0.3rem; margin: 0 }
@@ -184,9 +194,9 @@ button.primary:not(:disabled):hover { background: #cdee7c }
 .cells div::before { content: ""; width: 0.75rem; height: 0.75rem; border-radius: 3px; background: var(--swatch) }
 .cells dt { color: var(--faint) }
 .cells dd { margin: 0 0 0 auto; font-variant-numeric: tabular-nums }
-.inside { --swatch: var(--inside) }
-.outside { --swatch: var(--outside) }
-.missed { --swatch: var(--missed) }
+.inside { --swatch: var(--gold) }
+.outside { --swatch: var(--rose) }
+.missed { --swatch: var(--blue) }
 
 .parts { display: flex; flex-wrap: wrap; gap: 0.35rem; margin: 0; padding: 0; list-style: none }
 
@@ -196,14 +206,14 @@ button.primary:not(:disabled):hover { background: #cdee7c }
   gap: 0.35rem;
   margin: 0;
   padding: 0.15rem 0.65rem;
-  border: 1px solid rgb(255 207 92 / 0.35);
+  border: 1px solid rgb(var(--gold-channels) / 0.35);
   border-radius: 1rem;
-  color: var(--inside);
+  color: var(--gold);
   font-size: 0.85rem;
 }
 
-.parts li.unseen { border: 1px dashed rgb(132 200 255 / 0.55); color: var(--missed) }
-.buried { color: var(--missed) }
+.parts li.unseen { border: 1px dashed rgb(var(--blue-channels) / 0.55); color: var(--blue) }
+.buried { color: var(--blue) }
 .panel .ghost { color: var(--faint) }
 .panel .ghost:hover { color: var(--ink) }
 #link-by-hand { scroll-margin-bottom: 0.5rem }
@@ -214,7 +224,7 @@ button.primary:not(:disabled):hover { background: #cdee7c }
 .toolbox .buttons { display: grid; grid-template-columns: repeat(3, minmax(0, 1fr)); gap: 0.4rem }
 .toolbox button { padding-inline: 0.4rem }
 .toolbox .tool { flex-direction: column; gap: 0.2rem; height: auto; padding-block: 0.6rem }
-.toolbox .tool[aria-pressed="true"] { border-color: var(--inside); background: #33341a; color: var(--inside) }
+.toolbox .tool[aria-pressed="true"] { border-color: var(--gold); background: #33341a; color: var(--gold) }
 .toolbox label { display: grid; grid-template-columns: auto 1fr; align-items: center; gap: 0.75rem; color: var(--faint) }
 .toolbox input { grid-area: 1 / 2; margin: 0 }
 
@@ -233,14 +243,14 @@ button.primary:not(:disabled):hover { background: #cdee7c }
 .tallies dt { color: var(--ink) }
 .tallies dd { display: grid; grid-template-columns: 1fr 68px; align-items: center; margin: 0; color: var(--faint); text-align: right }
 .tallies .gauge { grid-column: auto }
-.tallies .gauge span { background: var(--missed) }
+.tallies .gauge span { background: var(--blue) }
 
 .chart svg { width: 100%; max-height: 18rem }
 .chart text { fill: var(--faint); font-size: 11px; text-anchor: end; dominant-baseline: middle }
 .chart line { stroke: var(--line) }
 .chart polyline { fill: none; stroke: var(--faint); stroke-width: 1.5 }
-.chart circle { fill: var(--night); stroke: var(--missed); stroke-width: 2 }
-.chart circle.filled { fill: var(--inside); stroke: var(--inside) }
+.chart circle { fill: var(--night); stroke: var(--blue); stroke-width: 2 }
+.chart circle.filled { fill: var(--gold); stroke: var(--gold) }
 .results .box > small:last-child { margin-top: auto }
 
 .results .notes { grid-column: 1 / -1; margin-top: 0.75rem }
@@ -251,7 +261,7 @@ button.primary:not(:disabled):hover { background: #cdee7c }
 .notes li { display: flex; flex-direction: column; gap: 0.1rem; margin: 0 }
 .notes canvas { width: 100%; height: auto; margin-bottom: 0.4rem; border-radius: 10px; background: #2c5232 }
 .notes h3 { font-size: 1.1rem }
-.notes .unseen { color: var(--missed) }
+.notes .unseen { color: var(--blue) }
 
 /* The journal */
 
@@ -259,7 +269,7 @@ button.primary:not(:disabled):hover { background: #cdee7c }
 .journal > header h2 { font-size: 2.1rem }
 .threshold strong span { font-size: 2rem }
 .rates .tallies .gauge span { background: var(--faint) }
-.rates .tallies .held .gauge span { background: var(--inside) }
+.rates .tallies .held .gauge span { background: var(--gold) }
 .journal .tallies dd { grid-template-columns: 1fr 88px }
 
 .outings { grid-column: 1 / -1; min-width: 0 }
@@ -276,7 +286,7 @@ button.primary:not(:disabled):hover { background: #cdee7c }
 .outings th { position: relative; z-index: 1; height: 2rem; border: 0; box-shadow: 0 1px #777a73; color: var(--faint); vertical-align: middle }
 .outings td { height: 2.625rem; overflow: hidden; text-overflow: ellipsis }
 .outings .day { margin-right: 0.3rem }
-.outings .badge { margin: 0; background: rgb(255 207 92 / 0.15); color: var(--inside) }
+.outings .badge { margin: 0; background: rgb(var(--gold-channels) / 0.15); color: var(--gold) }
 
 dialog.confirm { border: 1px solid var(--line); background: #102015; color: var(--ink) }
 dialog.confirm p { margin-top: 0.5rem; color: var(--faint) }
@@ -290,7 +300,9 @@ dialog.confirm button.danger { background: #a3304f; color: #fff }
 
 @media (max-width: 420px) {
   .results .box.outings { padding-inline: 10px }
-  .outings :is(th, td, td button) { font-size: min(0.85rem, 13.6px) }
+
+  /* The four columns have no room here to grow with the font. */
+  .outings :is(th, td, td button) { font-size: calc(0.85 * min(1rem, var(--usual-rem))) }
   .outings td button { padding-inline: 8px }
 }
 
@@ -321,7 +333,7 @@ dialog.confirm button.danger { background: #a3304f; color: #fff }
   .clearing { align-self: center; width: min(100%, (100dvh - 144px) * 1.5) }
 
   .headline { font-size: 1.7rem }
-  .bar { --unit: min(1rem, 5cqi, max(16px, 4dvh)); flex-wrap: wrap; row-gap: 0.4rem; height: auto; padding-block: 12px }
+  .bar { --unit: min(1rem, 5cqi, max(var(--usual-rem), 4dvh)); flex-wrap: wrap; row-gap: 0.4rem; height: auto; padding-block: 12px }
   .bar h1 { font-size: calc(1.55 * var(--unit)) }
   .progress { flex: 1 0 18em; gap: 0.75em; font-size: var(--unit) }
   .progress > small { display: none }
