@@ -1,5 +1,9 @@
 #!/usr/bin/env python3
-"""Plays a figure to its results with a large default font."""
+"""Plays a figure to its results with a large default font, by the mouse, in a few windows.
+
+It checks what screens.py can't see in a screen that stands still: that the clearing stays put when
+the figure stops, and that a stroke lands where it's aimed.
+"""
 
 from chromium import Mouse, open_tab, stroke
 from measures import LARGE_FONTS, USUAL_FONT, add_measures, set_font

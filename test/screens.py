@@ -1,15 +1,21 @@
 #!/usr/bin/env python3
-"""Tries each screen with each default font, in windows of many shapes, and under the mouse."""
+"""Measures each screen as it stands, in every window with each default font, and under the mouse.
+
+It looks for text that overlaps or spills, buttons that are out of reach, and a clearing that's
+hidden or has shrunk. What happens during play is for fonts.py and site/src/layout.tests.
+"""
 
 import itertools
+import json
+import pathlib
+import re
 
 from chromium import open_tab
 from measures import LARGE_FONTS, USUAL_FONT, add_measures, set_font
 from saves import carry_on_after, figures_of, load, outing
 
-# These are on both sides of each size where the styles change.
-WIDTHS = [320, 390, 560, 561, 667, 940, 941, 984, 1366]
-HEIGHTS = [240, 375, 480, 481, 601, 761]
+HERE = pathlib.Path(__file__).parent
+SIZES = json.loads((HERE / "windows.json").read_text())
 
 # The chosen tool is gold, like its paint, and the button that clears the journal is red.
 GREEN_BUTTONS = "button:not(:disabled, [aria-pressed=true], .danger)"
@@ -24,9 +30,31 @@ NOT_GREEN = """selector => [...document.querySelectorAll(selector)].flatMap(butt
 })"""
 
 
+def changes_in_styles(dimension):
+    """The last width or height before each change in style.css, at the usual font."""
+    changes = set()
+    for kind, query in re.findall(r"@(media|container) ([^{]*)", (HERE.parent / "site/style.css").read_text()):
+        for bound, number, unit in re.findall(rf"(min|max)-{dimension}: ([\d.]+)(\w+)", query):
+            pixels = float(number) * (1 if unit == "px" else USUAL_FONT)
+
+            # The only container is the top bar, which has a gutter of 2vw on each side.
+            if kind == "container":
+                pixels /= 0.96
+            changes.add(int(pixels) - (bound == "min"))
+    return changes
+
+
+def check_sizes():
+    """The sizes that are a pixel apart lie on both sides of each change, and of nothing else."""
+    for dimension in ["width", "height"]:
+        sizes, changes = SIZES[f"{dimension}s"], changes_in_styles(dimension)
+        straddled = {size for size in sizes if size + 1 in sizes}
+        assert straddled == changes, f"the styles change after a {dimension} of {sorted(changes)}"
+
+
 def faults_in_each_window(tab, screen):
     faults = []
-    for window in itertools.product(WIDTHS, HEIGHTS):
+    for window in itertools.product(SIZES["widths"], SIZES["heights"]):
         tab.resize(*window)
         widths = {}
         for font in [USUAL_FONT, *LARGE_FONTS]:
@@ -80,6 +108,7 @@ def visit_each_screen(tab, figures):
     yield "a journal's results"
 
 
+check_sizes()
 with open_tab() as tab:
     add_measures(tab)
     tab.visit("/")

@@ -1,14 +1,22 @@
-// Tries each screen in windows of many shapes, on both sides of each size where the styles change.
-import test_tabs { BoundingBox, BrowserTab, css, open_tab }
+// Checks the layout at the usual font, by scrolling and pressing as a player would. A page test
+// can't change the font, so test/screens.py measures each screen with large ones, and test/fonts.py
+// plays with them.
+import json { Json }
+import test_tabs { BoundingBox, BrowserTab, css, open_blank_tab, open_tab, wait }
 import ./helpers {
   WindowSize, cell, drag_through, enter_at, enter_forest, flicker_warning, is_above, is_in_view,
-  open_with, reveal_blob, wait_for_stop,
+  open_with, press_on_verdict, reveal_blob, wait_for_stop,
 }
 
 with test_tabs
 
-const widths = [320, 480, 560, 561, 640, 720, 940, 941, 1366]
-const heights = [240, 320, 400, 480, 481, 600, 601, 760, 761]
+// test/screens.py uses these too, and checks that they lie on both sides of each change in the
+// styles.
+const sizes_text: Str = embed "../../test/windows.json"
+const sizes = json.try_decode<Sizes>(sizes_text) else panic("test/windows.json can't be read")
+
+data Sizes { widths: List<Int>, heights: List<Int> }
+Sizes is Json
 
 fn holds(box: BoundingBox, x: F64, y: F64) -> Bool {
   box.x <= x <= box.x + box.width and box.y <= y <= box.y + box.height
@@ -84,8 +92,8 @@ test "in any window, the whole clearing shows, every button is in reach, and not
   set_time_limit(5m)
   tab = open_screen(each(Screen.all))
   var unusable = List<(Int, Int)>()
-  for width in widths {
-    for height in heights {
+  for width in sizes.widths {
+    for height in sizes.heights {
       tab.resize(width, height)
       if tab.overflows_horizontally(css("html")) or not can_use_all(tab, (width, height)) {
         unusable.push((width, height))
@@ -101,8 +109,8 @@ test "in any window, nobody comes to a way into the forest before the warning of
   tab = open_screen(each(Screen.welcome, Screen.sent_back))
   ways_in = ["Carry on", "Enter the forest"].filter(label => tab.is_visible(label))
   var unwarned = List<(Int, Int)>()
-  for width in widths {
-    for height in heights {
+  for width in sizes.widths {
+    for height in sizes.heights {
       tab.resize(width, height)
       tab.scroll_by(css("#moss"), 0, -5000)
       warning = tab.bounding_box(flicker_warning())
@@ -125,7 +133,7 @@ test "at any width, nothing in the journal is cut off or runs off the side" {
   tab.click("I saw nothing")
   tab.reload()
   tab.click("Journal")
-  for width in widths[..] + [421, 983, 984] {
+  for width in sizes.widths {
     tab.resize(width, 640)
     expect not tab.overflows_horizontally(css("html, .box, .outings div, .outings td"))
 
@@ -138,4 +146,40 @@ test "at any width, nothing in the journal is cut off or runs off the side" {
     expect is_in_view(tab, "Back to the journal", (width, 640))
     tab.click("Back to the journal")
   }
+}
+
+test "at any size, the whole clearing shows, and stays put between the walk and the painting" {
+  set_time_limit(2m)
+  window = each((360, 640), (844, 390), (820, 1180), (1366, 640))
+  tab = open_with([])
+  tab.resize(window.0, window.1)
+  expect not tab.overflows_horizontally(css("html"))
+
+  tab.click("Enter the forest")
+  wait(2s)
+  watched = tab.bounding_box(css("#moss"))
+  expect is_in_view(tab, css("#moss"), window)
+  wait_for_stop(tab)
+  drag_through(tab, [cell(50, 50)])
+  expect tab.bounding_box(css("#moss")) == watched and is_in_view(tab, "Reveal", window)
+
+  tab.click("Reveal")
+  expect is_in_view(tab, css("#moss"), window) and is_in_view(tab, "Next figure", window)
+  expect not tab.overflows_horizontally(css("html"))
+  press_on_verdict(tab, "Finish here")
+  expect not tab.overflows_horizontally(css("html"))
+}
+
+test "a small phone on its side shows the whole clearing, and the button isn't under it" {
+  tab = open_blank_tab()
+  tab.resize(533, 320)
+  tab.visit("/")
+  expect is_in_view(tab, css("#moss"), (533, 320))
+    and is_in_view(tab, "Enter the forest", (533, 320))
+}
+
+test "a phone on its side shows the lanterns" {
+  tab = enter_forest()
+  tab.resize(568, 320)
+  expect is_in_view(tab, css(".lanterns"), (568, 320))
 }
